@@ -1,0 +1,93 @@
+// Sets any text in rows, and tells its words from what lies between them.
+import unicode
+import unicode/wrapping
+
+pub const page_width = 60
+
+// A word, or a run of the spaces, digits and punctuation between words.
+pub data Token { text: Text, is_word: Bool }
+
+// Returns the page's rows, with an empty one between paragraphs.
+pub fn typeset(text: Str) -> List<List<Token>> {
+  lines =
+    unicode.nfc(text).replace("\r\n", "\n").replace("\r", "\n").lines().map(line => tidy(line))
+  var rows = List<List<Token>>()
+  for paragraph in lines.split_where(line => line.is_empty()) {
+    if paragraph.is_empty() { continue }
+    if not rows.is_empty() { rows.push([]) }
+    for line in reflow(paragraph) { rows.append(break_to_fit(tokens_of(line))) }
+  }
+
+  rows
+}
+
+// Leaves one space between words, and nothing that could give orders to a terminal.
+pub fn tidy(line: Str) -> Text {
+  var safe = ""
+  for c in line.chars {
+    if c.is_space() or not (c.is_unsafe_to_print() or c is '\u{ad}' | '\u{feff}') {
+      safe.push_char(c)
+    }
+  }
+
+  unicode.words(safe).join(" ")
+}
+
+// A paragraph whose lines all fit keeps them, since it may be a poem.
+fn reflow(paragraph: [Text]) -> List<Text> {
+  if paragraph.all(line => unicode.display_width(line) <= page_width) { return copy paragraph }
+  wrapping.at_spaces(paragraph.join(" "), F64(page_width), part => F64(unicode.display_width(part)))
+}
+
+// Breaks a line that had no spaces to wrap at. A word is never split, however long it is.
+fn break_to_fit(take tokens: List<Token>) -> List<List<Token>> {
+  var rows = List<List<Token>>(), row = List<Token>(), column = 0
+  for token in take tokens {
+    width = unicode.display_width(token.text)
+    if column > 0 and column + width > page_width {
+      rows.push(row.take())
+      column = 0
+    }
+
+    row.push(token)
+    column += width
+  }
+
+  rows.push(row)
+  rows
+}
+
+fn tokens_of(line: Str) -> List<Token> {
+  chars = line.char_list()
+  var tokens = List<Token>(), at = 0
+  while at < chars.size {
+    is_word = starts_word(chars[at])
+    var text = ""
+    loop {
+      text.push_char(chars[at])
+      at += 1
+      if at == chars.size { break }
+      if is_word and not continues_word(chars, at) { break }
+      if not is_word and starts_word(chars[at]) { break }
+    }
+
+    tokens.push(Token { text, is_word })
+  }
+
+  tokens
+}
+
+fn starts_word(c: Char) -> Bool { unicode.is_letter(c) and unicode.char_width(c) > 0 }
+
+// Chinese has no spaces, so each of its characters counts as a word.
+fn stands_alone(c: Char) -> Bool { unicode.script(c) is :han }
+
+fn continues_word(chars: [Char], at: Int) -> Bool {
+  c = chars[at]
+  if unicode.category(c) is :nonspacing_mark | :spacing_mark | :enclosing_mark { return true }
+  if stands_alone(chars[at - 1]) { return false }
+
+  // An apostrophe or a joiner belongs to a word only if the word goes on after it.
+  next = if c is '\'' | '’' | '\u{200c}' | '\u{200d}' { chars.get(at + 1) } else { c }
+  next is some(letter) and unicode.is_letter(letter) and not stands_alone(letter)
+}

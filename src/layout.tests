@@ -1,0 +1,55 @@
+fn rows_of(text: Str) -> List<Text> {
+  typeset(text).map(row => row.map(token => token.text).join(""))
+}
+
+fn words_of(text: Str) -> List<Text> {
+  typeset(text).flat_map(row => row.filter(token => token.is_word).map(token => token.text))
+}
+
+test "a word is a run of letters, in any script" {
+  expect words_of("'Don't,' said the well-read 2nd owl.")
+    == ["Don't", "said", "the", "well", "read", "nd", "owl"]
+  expect words_of("l’été, Червь, किताब") == ["l’été", "Червь", "किताब"]
+  expect words_of("本を食べる") == ["本", "を", "食", "べる"]
+  expect words_of("cafe\u{301} book\u{ad}worm") == ["café", "bookworm"]
+  expect words_of("12 + 3 ...").is_empty()
+}
+
+test "short lines are kept, and paragraphs stay apart" {
+  expect rows_of("\n\n  O Rose,\r\nthou\tart  sick.\r\r \rThe worm\n\n")
+    == ["O Rose,", "thou art sick.", "", "The worm"]
+}
+
+test "a paragraph with a long line is filled again" {
+  expect rows_of("word ".repeat(13) + "\nend") == ["word ".repeat(12).trim(), "word end"]
+}
+
+test "text with no spaces is broken between words" {
+  expect rows_of("虫".repeat(31)) == ["虫".repeat(30), "虫"]
+  expect rows_of("a".repeat(70) + "-b") == ["a".repeat(70), "-b"]
+}
+
+test "escape codes never reach the page" {
+  expect rows_of("a\u{1b}[2Jb \u{202e}c\u{7}") == ["a[2Jb c"]
+}
+
+test "a row is safe to print, and fits unless it's one long token" (text: Text, copies: u8) {
+  for row in typeset(text.repeat(copies % 16)) {
+    expect row.size == 1 or row.sum(token => unicode.display_width(token.text)) <= page_width
+    expect row.all(token => not token.text.chars.any(c => c.is_unsafe_to_print()))
+  }
+}
+
+table Scrap | text: Str {
+  word      | "Bookworm"
+  space     | " "
+  newline   | "\n"
+  quote     | "'"
+  digits    | "1234567890"
+  chinese   | "书虫"
+}
+
+test "nothing but spacing is lost or added" (scraps: List<Scrap>) {
+  text = scraps.map(scrap => scrap.text).join("")
+  expect rows_of(text).join("").replace(" ", "") == text.replace(" ", "").replace("\n", "")
+}
