@@ -1,7 +1,7 @@
 // bookworm FILE
 import cli
 import io
-import ./layout
+import ./page { Page }
 
 // Raise a worm on any text.
 data Options { file: cli.File }
@@ -11,6 +11,7 @@ Options is cli.Cli { file as "FILE" }
 fn main() -> u8 {
   options = cli.read<Options>("bookworm") catch e { return cli.report(e) }
   text = io.read_text(options.file.path()) catch e { return io.report(2, "bookworm: {e}") }
-  for row in layout.typeset(text) { Console.print(row.map(token => token.text).join("")) }
+  page = Page(text)
+  for row in 0..page.rows.size { Console.print(page.row_text(row)) }
   0
 }

@@ -1,0 +1,102 @@
+// The text that the worm lives in. The only thing that can happen to it is that a word is eaten.
+import unicode
+import ./layout
+
+pub const hole_mark = "░"
+
+// Rows and columns count from 0. The margin's columns are negative.
+pub data Spot { row: Int, column: Int }
+
+pub type Word {
+  pub readonly spelling: Text,
+  pub readonly name: Text,  // What's compared when the player names a word.
+  pub readonly letters: List<Char>,
+  pub readonly spot: Spot,  // Where the word begins.
+}
+  // A word feeds the worm the letters that it's spelled with, and no others.
+  claim @letters == letters_of(@spelling)
+
+pub fn Word.new(spelling: Str, spot: Spot) -> Word {
+  Word { spelling, name: name_of(spelling), letters: letters_of(spelling), spot }
+}
+
+pub fn name_of(spelling: Str) -> Text { unicode.name_key(spelling).replace("’", "'") }
+
+// Capitals taste the same as small letters.
+fn letters_of(spelling: Str) -> List<Char> {
+  spelling.char_list().filter(c => unicode.is_letter(c)).map(c => unicode.fold_char(c))
+}
+
+pub data Plot { word: Word, is_eaten: Bool }
+
+// Returns what the page shows in a word's place.
+pub fn Plot.shown(self) -> Text {
+  // An eaten word leaves a hole of exactly its length, and any other word is shown as it was.
+  claim if @is_eaten {
+    result == hole_mark.repeat(unicode.display_width(@word.spelling))
+  }
+
+  claim if not @is_eaten { result == @word.spelling }
+
+  if @is_eaten { hole_mark.repeat(unicode.display_width(@word.spelling)) } else { @word.spelling }
+}
+
+// A word is given by its position in the page's plots.
+pub type Piece = gap(Text) | word(Size)
+
+pub type Page {
+  pub readonly plots: List<Plot>,  // In reading order.
+  pub readonly rows: List<List<Piece>>,
+}
+  // An eaten word never returns, and nothing else about the text ever changes.
+  claim every method { only_loses_words(old self, self) }
+
+pub spec fn only_loses_words(before: Page, after: Page) -> Bool {
+  after.rows == before.rows
+    and after.plots.size == before.plots.size
+    and every at, plot in before.plots {
+      after.plots[at].word == plot.word and (after.plots[at].is_eaten or not plot.is_eaten)
+    }
+}
+
+pub fn Page.new(text: Str) -> Page {
+  claim every plot in result.plots { not plot.is_eaten }
+
+  var plots = List<Plot>(), rows = List<List<Piece>>()
+  for row, tokens in layout.typeset(text) {
+    var pieces = List<Piece>(), column = 0
+    for token in tokens {
+      if token.is_word {
+        pieces.push(:word(plots.size))
+        plots.push(Plot { word: Word(token.text, Spot { row, column }), is_eaten: false })
+      } else {
+        pieces.push(:gap(token.text))
+      }
+
+      column += unicode.display_width(token.text)
+    }
+
+    rows.push(pieces)
+  }
+
+  Page { plots, rows }
+}
+
+pub fn Page.eat(edit self, at: Size) {
+  // No word is eaten twice.
+  proved require at < @plots.size and not @plots[at].is_eaten
+  claim @plots == (old @plots).with_item_at(at, Plot { ..old @plots[at], is_eaten: true })
+
+  @plots[at].is_eaten = true
+}
+
+pub fn Page.words_left(self) -> Int { @plots.count(plot => not plot.is_eaten) }
+
+pub fn Page.row_text(self, row: Int) -> Text {
+  parts = @rows[row].map(piece => match piece {
+    :gap(text) => copy text
+    :word(at) => @plots[at].shown()
+  })
+
+  parts.join("")
+}
