@@ -1,0 +1,172 @@
+// A worm's days on its page: tunneling, eating and sleeping.
+import random
+import ./body { Body }
+import ./page { Page, Plot, Spot }
+
+pub const bites_per_day = 3
+const steps_per_day = 7
+
+// A step takes the worm one row up or down, or up to this many columns sideways.
+pub const stride = 6
+pub const margin = -2
+
+// How many unused letters pass in a night, unless the worm has fasted.
+const letters_passed = 6
+
+// Cravings come from the nearest word left, and from those up to this many steps beyond it.
+const scent_range = 4
+
+pub type Game {
+  pub readonly page: Page,
+  pub readonly body: Body,
+  pub readonly spot: Spot,
+  pub readonly day: Int,
+  pub readonly steps_left: Size,
+  pub readonly bites_left: Size,
+  rng: random.Rng,
+}
+  // Every letter in the worm came from a word that it ate, and none is used twice.
+  claim every letter: Char { @body.holds(letter) <= times_eaten(@page.plots, letter) }
+
+  // The worm never waits for a letter that's gone.
+  claim every letter in @body.craving { @body.stomach.has(letter) or is_left(@page.plots, letter) }
+
+  claim @steps_left <= 7 and @bites_left <= 3
+  claim every method { page.only_loses_words(old @page, @page) }
+
+spec fn times_eaten(plots: [Plot], letter: Char) -> Int {
+  plots.sum(plot => if plot.is_eaten { plot.word.letters.count_of(letter) } else { 0 })
+}
+
+spec fn is_left(plots: [Plot], letter: Char) -> Bool {
+  any plot in plots { not plot.is_eaten and plot.word.letters.has(letter) }
+}
+
+pub type Refusal = no_such_word | already_eaten | clogged | no_bites | too_far(Int)
+
+pub data Meal { at: Size, steps: Int }
+pub data Night { new_segment: List<Char>?, castings: List<Char> }
+
+pub fn steps_between(from: Spot, to: Spot) -> Int {
+  claim result >= 0
+
+  (to.row - from.row).abs() + (to.column - from.column).abs().ceil_div(stride)
+}
+
+// Returns none if the text has no words.
+pub fn hatch(text: Str, take rng: random.Rng) -> Game? {
+  fresh = Page(text)
+  first = try fresh.plots.first()
+  spot = Spot { row: first.word.spot.row, column: margin }
+  var body = Body()
+  body.crave(letters_near(fresh, spot), edit rng)
+  Game {
+    page: fresh,
+    body,
+    spot,
+    day: 1,
+    steps_left: steps_per_day,
+    bites_left: bites_per_day,
+    rng,
+  }
+}
+
+fn letters_near(home: Page, spot: Spot) -> List<Char> {
+  claim every letter in result { is_left(home.plots, letter) }
+
+  nearest = nearest_where(home, spot, _ => true) else return []
+  range = steps_between(spot, home.plots[nearest].word.spot) + scent_range
+  var letters = List<Char>()
+  for plot in home.plots {
+    invariant every letter in letters { is_left(home.plots, letter) }
+
+    if not plot.is_eaten and steps_between(spot, plot.word.spot) <= range {
+      letters.extend(plot.word.letters)
+    }
+  }
+
+  letters
+}
+
+// Finds the nearest uneaten word that passes the test. A tie goes to the one that's read first.
+pub fn nearest_where(home: Page, spot: Spot, test: fn(page.Word) -> Bool) -> Size? {
+  claim if result is some(at) { at < home.plots.size and not home.plots[at].is_eaten }
+
+  var nearest: Size? = none, fewest_steps = 0
+  for at, plot in home.plots {
+    if plot.is_eaten or not test(plot.word) { continue }
+    steps = steps_between(spot, plot.word.spot)
+    if nearest is none or steps < fewest_steps {
+      nearest = at
+      fewest_steps = steps
+    }
+  }
+
+  nearest
+}
+
+// Finds the nearest uneaten word with this spelling.
+pub fn Game.find(self, spelling: Str) -> Size {
+  claim if succeeds {
+    result < @page.plots.size and not @page.plots[result].is_eaten
+  }
+
+  name = page.name_of(spelling)
+  nearest_where(@page, @spot, word => word.name == name) else {
+    if @page.plots.any(plot => plot.word.name == name) { fail Refusal.already_eaten }
+    fail Refusal.no_such_word
+  }
+}
+
+pub fn Game.steps_to(self, at: Size) -> Int { steps_between(@spot, @page.plots[at].word.spot) }
+
+// Tunnels to the nearest word with this spelling, and eats it.
+pub fn Game.eat(edit self, spelling: Str) -> Meal {
+  claim if fails { identical(self, old self) }
+  claim @day == old @day
+
+  // A meal takes one bite, and the steps that lead to it.
+  claim if succeeds { @bites_left == old @bites_left - 1 }
+  claim if succeeds {
+    @steps_left == old @steps_left - steps_between(old @spot, @spot)
+  }
+
+  // Just one word goes. The worm is where it stood, and has its letters.
+  claim if succeeds {
+    spec plot = (old @page.plots)[result.at]
+    not plot.is_eaten
+      and @page.plots == (old @page.plots).with_item_at(result.at, Plot { ..plot, is_eaten: true })
+      and @spot == plot.word.spot
+      and @body.stomach == old @body.stomach + plot.word.letters
+  }
+
+  at = @find(spelling)
+  steps = @steps_to(at)
+  if @body.is_clogged() { fail Refusal.clogged }
+  if @bites_left == 0 { fail Refusal.no_bites }
+  if steps > @steps_left { fail Refusal.too_far(steps) }
+
+  word = @page.plots[at].word
+  @spot = word.spot
+  @steps_left -= steps
+  @bites_left -= 1
+  @body.swallow(word.letters)
+  @page.eat(at)
+  Meal { at, steps }
+}
+
+// The worm grows if it can, asks for its next segment, and passes some letters that it can't use.
+pub fn Game.sleep(edit self) -> Night {
+  claim @day == old @day + 1
+  claim @page == old @page and @spot == old @spot
+
+  has_fasted = @bites_left == bites_per_day
+  new_segment = if @body.grow() { @body.segments.last() } else { none }
+  if @body.craving.is_empty() { @body.crave(letters_near(@page, @spot), edit @rng) }
+  castings = @body.digest(if has_fasted { @body.stomach.size } else { letters_passed })
+
+  @day += 1
+  @steps_left = steps_per_day
+  @bites_left = bites_per_day
+  Night { new_segment, castings }
+}

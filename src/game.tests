@@ -1,0 +1,87 @@
+fn game_on(text: Str, seed: Int = 1) -> Game {
+  hatch(text, random.new(seed)) else panic("the test's text has words")
+}
+
+test "a worm hatches in the margin, but not on a page without words" {
+  expect game_on("123\nabc").spot == Spot { row: 1, column: margin }
+  expect hatch("", random.new(1)) is none
+  expect hatch("1 + 2", random.new(1)) is none
+}
+
+test "the worm eats the nearest copy of a word, and the first if they tie" {
+  var game = game_on("cat\ndog\ncat\nCAT")
+  expect game.eat("Dog") == Meal { at: 1, steps: 2 }
+  expect game.eat("cat") == Meal { at: 0, steps: 1 }
+  expect game.eat("cat") == Meal { at: 2, steps: 2 }
+  expect game.eat("cat") fails :no_bites
+  expect game.eat("dog") fails :already_eaten
+  expect game.eat("owl") fails :no_such_word
+
+  _ = game.sleep()
+  expect game.eat("cat") == Meal { at: 3, steps: 1 }
+}
+
+test "a word can be eaten with the day's last step, and no further off" {
+  var game = game_on("a\n".repeat(6) + "near\nfar")
+  expect game.eat("far") fails :too_far(8)
+  expect game.eat("near").steps == 7
+  expect game.eat("far") fails :too_far(1)
+}
+
+test "a segment grows overnight, and the next craving follows" {
+  var game = game_on("cat" + "\n1".repeat(9) + "\ndog")
+  craving = copy game.body.craving
+  expect craving.sorted() == "act".char_list()
+  expect game.sleep().new_segment is none
+  expect game.body.craving == craving
+
+  _ = game.eat("cat")
+  expect game.sleep().new_segment == craving
+  expect game.body.craving.sorted() == "dgo".char_list()
+}
+
+test "a clogged worm won't eat, and a day's fast clears it" {
+  var game = game_on("z".repeat(500) + "\nz")
+  _ = game.eat("z".repeat(500))
+  expect game.eat("z") fails :clogged
+  expect game.sleep().castings.size == 6
+  expect game.eat("z") fails :clogged
+  _ = game.sleep()
+  expect game.body.unused_count() == 0
+  expect game.eat("z").at == 1
+}
+
+table Food | text: Str {
+  a        | "a"
+  the      | "The"
+  banana   | "banana"
+  quiz     | "quiz"
+  long     | "incomprehensibilities"
+  russian  | "Ёж"
+}
+
+type Order = eat(Food) | sleep
+
+// The model keeps its own lists of what's on the page and what has gone into the worm.
+test "every letter is accounted for" (foods: List<Food>, orders: List<Order>, seed: u8) {
+  var left = ["a"] + foods.map(food => Text(food.text))
+  var game = game_on(left.join(" "), seed), eaten = "", castings = List<Char>()
+  for order in orders {
+    match order {
+      :sleep => castings.append(game.sleep().castings)
+      :eat(food) => {
+        _ = game.eat(food.text) catch _ { continue }
+        eaten.add(left.remove(left.find(food.text) else panic("it ate a word that wasn't there")))
+      }
+    }
+
+    inside = game.body.stomach + game.body.segments.join([])
+    expect (inside + castings).sorted()
+      == eaten.replace("Ё", "ё").lower_ascii().char_list().sorted()
+
+    available = left.join("").replace("Ё", "ё").lower_ascii().char_list() + game.body.stomach
+    expect game.body.craving.all(letter => available.has(letter))
+    expect left.is_empty() or not game.body.craving.is_empty()
+    expect game.page.words_left() == left.size
+  }
+}
