@@ -2,12 +2,17 @@
 import server/scenarios { CommandResult, run_command }
 
 fn with_tool(scene: fn()) {
-  scenarios.run(main, autostart: false, files: [("tale", "The  red cat\n")], scene)
+  scenarios.run(
+    main,
+    autostart: false,
+    files: [("tale", "The  red cat\n"), ("sums", "1 + 2")],
+    scene,
+  )
 }
 
-test "a file is set as a page" with scenarios {
+test "a worm hatches beside a file's text" with scenarios {
   with_tool(() => {
-    expect run_command("tale") == CommandResult { stdout: "The red cat\n" }
+    expect run_command("tale").stdout.contains("\n      The red cat\n   ~@\n")
   })
 }
 
@@ -15,5 +20,12 @@ test "a missing file is reported" with scenarios {
   with_tool(() => {
     expect run_command("x")
       == CommandResult { exit_code: 2, stderr: "bookworm: \"x\": no such file or folder\n" }
+  })
+}
+
+test "a file without words is reported" with scenarios {
+  with_tool(() => {
+    expect run_command("sums")
+      == CommandResult { exit_code: 1, stderr: "bookworm: the text has no words to eat\n" }
   })
 }

@@ -1,0 +1,128 @@
+// Draws the page and the worm, as lines of text.
+import unicode
+import ./body { Body }
+import ./game { Game }
+import ./layout { page_width }
+
+const margin_width = 6
+const label_width = 9
+
+// A day's view has this many rows on each side of the worm, which covers all that it can reach.
+const rows_around = 9
+
+// The stomach's newest letters are listed, up to this many.
+const letters_listed = 30
+
+pub fn day(state: Game) -> List<Text> {
+  top = max(state.spot.row - rows_around, 0)
+  bottom = min(state.spot.row + rows_around + 1, state.page.rows.size)
+  var lines: List<Text> = [heading(state), ""]
+  if top > 0 {
+    lines.push(in_margin("({top.with_noun("line", "lines")} above)"))
+  }
+
+  lines.append(rows(state, top, bottom))
+  below = state.page.rows.size - bottom
+  if below > 0 {
+    lines.push(in_margin("({below.with_noun("line", "lines")} below)"))
+  }
+
+  lines + ["", labeled("Worm", small_worm(state.body, "o_o"))] + needs(state)
+}
+
+pub fn whole_page(state: Game) -> List<Text> { rows(state, 0, state.page.rows.size) }
+
+// The worm's own row, and what it has left to do today.
+pub fn close_up(state: Game) -> List<Text> {
+  rows(state, state.spot.row, state.spot.row + 1) + needs(state)
+}
+
+fn heading(state: Game) -> Text {
+  words = state.page.plots.size.with_noun("word", "words")
+  "== Day {state.day} == {state.page.words_left()} of {words} left ".pad_end(
+    margin_width + page_width,
+    '=',
+  )
+}
+
+// The worm tunnels between the lines, so that it never hides a word or a hole.
+fn rows(state: Game, top: Int, bottom: Int) -> List<Text> {
+  var lines = List<Text>()
+  for row in top..bottom {
+    lines.push(in_margin(state.page.row_text(row)))
+    if row == state.spot.row {
+      tail = "~".repeat(min(state.body.segments.size + 1, 4))
+      lines.push("{tail}@".pad_start(margin_width + state.spot.column + 1))
+    }
+  }
+
+  lines
+}
+
+fn in_margin(text: Str) -> Text {
+  if text.is_empty() { "" } else { " ".repeat(margin_width) + text }
+}
+
+pub fn labeled(label: Str, text: Str) -> Text { label.pad_end(label_width) + text }
+
+fn needs(state: Game) -> List<Text> {
+  steps = state.steps_left.with_noun("step", "steps")
+  bites = state.bites_left.with_noun("bite", "bites")
+  [
+    labeled("Craves", craving(state.body)),
+    labeled("Stomach", stomach(state.body)),
+    labeled("Today", "{steps} and {bites} left"),
+  ]
+}
+
+fn craving(worm: Body) -> Text {
+  if worm.craving.is_empty() { return "nothing" }
+  missing = worm.missing()
+  if missing.is_empty() { return "{segment(worm.craving)}, and will grow it tonight" }
+  "{segment(worm.craving)}, and still needs {spaced(missing)}"
+}
+
+fn stomach(worm: Body) -> Text {
+  gauge = "#".repeat(min(worm.unused_count(), body.stomach_room)).pad_end(body.stomach_room, '.')
+  contents = if worm.stomach.is_empty() { "empty" } else { newest_letters(worm.stomach) }
+  "[{gauge}] {contents}{if worm.is_clogged() { " CLOGGED" } else { "" }}"
+}
+
+pub fn newest_letters(letters: [Char]) -> Text {
+  "{if letters.size > letters_listed { "..." } else { "" }}\"{joined(letters.last_items(letters_listed))}\""
+}
+
+pub fn segment(letters: [Char]) -> Text { "({joined(letters)})" }
+
+pub fn spaced(letters: [Char]) -> Text { letters.map(letter => "{letter}").join(" ") }
+
+fn joined(letters: [Char]) -> Text { letters.map(letter => "{letter}").join("") }
+
+// The head, and as many of the newest segments as fit on a line.
+fn small_worm(worm: Body, face: Str) -> Text {
+  var drawn = "({face})"
+  for letters in reverse worm.segments {
+    longer = segment(letters) + drawn
+    if unicode.display_width(longer) > page_width - label_width { return "~..{drawn}" }
+    drawn = longer
+  }
+
+  "~{drawn}"
+}
+
+// Every segment, winding down the screen from the tail to the head.
+pub fn whole_worm(worm: Body, face: Str) -> List<Text> {
+  var lines = List<Text>(), line = "   ~"
+  for part in worm.segments.map(letters => segment(letters)) + ["({face})"] {
+    width = unicode.display_width(line)
+    if width + unicode.display_width(part) > page_width {
+      lines.push("{line}-.")
+      lines.push("  .{"-".repeat(width - 2)}'")
+      line = "  '-"
+    }
+
+    line.add(part)
+  }
+
+  lines + [line]
+}
