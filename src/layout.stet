@@ -33,6 +33,11 @@ pub fn tidy(line: Str) -> Text {
   unicode.words(safe).join(" ")
 }
 
+// Finds the words in a line that the player typed, just as they're found on the page.
+pub fn words_in(line: Str) -> List<Text> {
+  tokens_of(unicode.nfc(line)).filter(token => token.is_word).map(token => token.text)
+}
+
 // A paragraph whose lines all fit keeps them, since it may be a poem.
 fn reflow(paragraph: [Text]) -> List<Text> {
   if paragraph.all(line => unicode.display_width(line) <= page_width) { return copy paragraph }

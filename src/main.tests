@@ -1,5 +1,5 @@
 // These tests run the real main on a simulated machine.
-import server/scenarios { CommandResult, run_command }
+import server/scenarios { CommandResult, becomes_true, run_command, start_command }
 
 fn with_tool(scene: fn()) {
   scenarios.run(
@@ -27,5 +27,25 @@ test "a file without words is reported" with scenarios {
   with_tool(() => {
     expect run_command("sums")
       == CommandResult { exit_code: 1, stderr: "bookworm: the text has no words to eat\n" }
+  })
+}
+
+test "each line is answered as it's typed" with scenarios {
+  with_tool(() => {
+    process = start_command("tale")
+    process.type_text("eat red\n")
+    expect becomes_true(1s, () => process.stdout().contains("The ░░░ cat"))
+    process.type_bytes([0xff, '\n'])
+    expect becomes_true(1s, () => process.stdout().contains("tilts its head"))
+    process.type_text("quit\n")
+    expect process.wait_for_exit(1s) == 0
+  })
+}
+
+test "the end of the input closes the book" with scenarios {
+  with_tool(() => {
+    ended = run_command("tale --seed 3", input: "eat cat\n")
+    expect ended.stdout.ends_with("It ate 1 word and grew 0 segments.\n\n")
+    expect ended == run_command("tale --seed 3", input: "eat cat\nquit\neat red\n")
   })
 }

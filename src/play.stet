@@ -1,0 +1,94 @@
+// Carries out the player's commands, and tells what came of them.
+import ./commands { Command }
+import ./game { Game, Meal, Night, Refusal }
+import ./view
+
+pub data Reply { lines: List<Text>, is_last: Bool = false }
+
+pub fn opening(state: Game) -> List<Text> {
+  ["Something stirs in the margin. A bookworm has hatched!", ""]
+    + view.day(state)
+    + ["", "Try: eat WORD, sleep or help."]
+}
+
+pub fn answer(edit state: Game, line: Str) -> Reply {
+  command = commands.parse(line) catch mistake { return Reply { lines: [mistake.advice] } }
+  lines = match command {
+    :eat(words) => feed(edit state, words)
+    :sleep => sleep(edit state)
+    :look => view.day(state)
+    :page => view.whole_page(state)
+    :worm => view.whole_worm(state.body, "o_o")
+    :help => commands.help
+    :quit => return Reply { lines: farewell(state), is_last: true }
+  }
+
+  Reply { lines }
+}
+
+pub fn farewell(state: Game) -> List<Text> {
+  ["You close the book softly on day {state.day}, with the worm inside.", ""]
+    + view.whole_worm(state.body, "-_-")
+    + ["", tally(state)]
+}
+
+fn tally(state: Game) -> Text {
+  eaten = state.page.plots.size - state.page.words_left()
+  segments = state.body.segments.size.with_noun("segment", "segments")
+  "It ate {eaten.with_noun("word", "words")} and grew {segments}."
+}
+
+// Stops at the first word that's refused, since the player planned the rest around it.
+fn feed(edit state: Game, words: [Text]) -> List<Text> {
+  var lines = List<Text>(), has_eaten = false
+  for word in words {
+    meal = state.eat(word) catch refusal {
+      lines.push(excuse(state, word, refusal))
+      break
+    }
+
+    lines.append(tell_meal(state, meal))
+    has_eaten = true
+  }
+
+  if has_eaten { lines + [""] + view.close_up(state) } else { lines }
+}
+
+fn excuse(state: Game, word: Str, refusal: Refusal) -> Text {
+  match refusal {
+    :no_such_word => "There's no \"{word}\" on this page."
+    :already_eaten => "There's only a hole where \"{word}\" used to be."
+    :clogged => "The worm is too clogged to face \"{word}\". Let it sleep."
+    :no_bites => "The worm has had its fill today. Let it sleep."
+    :too_far(steps) =>
+      "\"{word}\" is {steps_text(steps)} away, and the worm has {state.steps_left} left today."
+  }
+}
+
+fn steps_text(steps: Int) -> Text { steps.with_noun("step", "steps") }
+
+fn tell_meal(state: Game, meal: Meal) -> List<Text> {
+  word = state.page.plots[meal.at].word
+  approach = if meal.steps == 0 { "" } else { "tunnels {steps_text(meal.steps)} and " }
+  var lines: List<Text> = ["The worm {approach}eats \"{word.spelling}\"."]
+  if state.body.is_clogged() { lines.push("Urp. Unused letters have clogged its stomach.") }
+  lines
+}
+
+fn sleep(edit state: Game) -> List<Text> {
+  night = state.sleep()
+  tell_night(night) + [""] + view.day(state)
+}
+
+fn tell_night(night: Night) -> List<Text> {
+  var lines: List<Text> = ["The worm curls up between the lines."]
+  if night.new_segment is some(letters) {
+    lines.push("In the night it grows a new segment: {view.segment(letters)}!")
+  }
+
+  if not night.castings.is_empty() {
+    lines.push("It leaves a little heap of letters: {view.newest_letters(night.castings)}.")
+  }
+
+  lines
+}

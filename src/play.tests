@@ -1,0 +1,41 @@
+import random
+
+fn game_on(text: Str) -> Game {
+  game.hatch(text, random.new(1)) else panic("the test's text has words")
+}
+
+fn Game.says(edit self, line: Str) -> Text { answer(edit self, line).lines.join("\n") }
+
+test "a meal stops at the first word that's refused" {
+  var state = game_on("one two three")
+  expect state.says("eat one four two").starts_with(
+    "The worm tunnels 1 step and eats \"one\".\nThere's no \"four\" on this page.\n\n      ░░░ two three\n"
+  )
+}
+
+test "each refusal is explained" {
+  var state = game_on("a b c d\nincomprehensibilities" + "\n1".repeat(20) + "\nfar")
+  expect state.says("eat far") == "\"far\" is 23 steps away, and the worm has 7 left today."
+  expect state.says("eat a b c d").contains("has had its fill")
+  expect state.says("eat a") == "There's only a hole where \"a\" used to be."
+  _ = state.says("sleep")
+  expect state.says("eat incomprehensibilities").contains("have clogged its stomach")
+  expect state.says("eat d") == "The worm is too clogged to face \"d\". Let it sleep."
+}
+
+test "the night's news comes before the next day" {
+  var state = game_on("ooo o")
+  _ = state.says("eat ooo")
+  expect answer(edit state, "sleep").lines[..3] == [
+    "The worm curls up between the lines.",
+    "In the night it grows a new segment: (o)!",
+    "It leaves a little heap of letters: \"o\".",
+  ]
+}
+
+test "whatever is typed gets an answer that's safe to print" (verb: Bool, line: Text) {
+  var state = game_on("one two three")
+  reply = answer(edit state, if verb { "eat {line}" } else { line })
+  expect not reply.lines.is_empty()
+  expect not reply.lines.join("").chars.any(c => c.is_unsafe_to_print())
+}
