@@ -1,17 +1,30 @@
 // Reads what the player typed.
 import ./body
-import ./game
+import ./game { Direction }
 import ./layout
 
-pub type Command = eat(List<Text>) | sleep | look | page | worm | help | quit
+pub type Command =
+  | eat(List<Text>)
+  | go(Text)
+  | move(Direction, Size)
+  | sleep
+  | look
+  | page
+  | worm
+  | help
+  | quit
 
 pub table Mistake | advice: Str {
   unknown         | "The worm tilts its head. Type help to see what it understands."
   eat_what        | "Eat what? Name a word on the page, as in: eat the"
+  go_where        | "Go where? Name one word on the page, or say up, down, left or right."
+  how_far         | "How far? Give a few steps, as in: down 3"
 }
 
 pub const help: List<Text> = [
   "eat WORD...   tunnel to the nearest copy of each word, and eat it",
+  "go WORD       tunnel toward a word, as far as today's steps allow",
+  "down [STEPS]  tunnel that way, and likewise up, left and right",
   "sleep         end the day",
   "look          see today's view again",
   "page          see the whole text",
@@ -26,19 +39,33 @@ pub const help: List<Text> = [
 
 pub fn parse(line: Str) -> Command {
   tidied = layout.tidy(line)
-  (verb, after_verb) = tidied.cut(' ')
-  rest = after_verb else ""
-  match verb.lower_ascii() {
+  (first, after_first) = tidied.cut(' ')
+  verb = first.lower_ascii()
+  rest = after_first else ""
+  if Direction.from_name(verb) is some(direction) { return :move(direction, step_count(rest)) }
+
+  match verb {
     "eat" | "e" => {
       words = layout.words_in(rest)
       if words.is_empty() { fail Mistake.eat_what }
       :eat(words)
     }
+    "go" | "g" => {
+      [word] = layout.words_in(rest) else fail Mistake.go_where
+      :go(word)
+    }
     else => {
       if not rest.is_empty() { fail Mistake.unknown }
-      plain_command(verb.lower_ascii()) else fail Mistake.unknown
+      plain_command(verb) else fail Mistake.unknown
     }
   }
+}
+
+fn step_count(typed: Str) -> Size {
+  if typed.is_empty() { return 1 }
+  count = typed.to_int() else fail Mistake.how_far
+  if count < 1 { fail Mistake.how_far }
+  Size.of(count) else fail Mistake.how_far
 }
 
 table plain_command(verb: Str) -> Command? {
@@ -54,6 +81,11 @@ table plain_command(verb: Str) -> Command? {
 expect parse("  EAT the,  Cat's  ") == :eat(["the", "Cat's"])
 expect parse("eat cafe\u{301}") == :eat(["café"])
 expect parse("eat 12") fails :eat_what
+expect parse("go North") == :go("North")
+expect parse("go two words") fails :go_where
+expect parse("down") == :move(:down, 1)
+expect parse("Left 3") == :move(:left, 3)
+expect parse(each("up 0", "up -1", "up a bit", "up 99999999999999999999")) fails :how_far
 expect parse("Sleep") == :sleep
 expect parse("") == :look
 expect parse("quit it") fails :unknown

@@ -1,6 +1,7 @@
 // A worm's days on its page: tunneling, eating and sleeping.
 import random
 import ./body { Body }
+import ./layout
 import ./page { Page, Plot, Spot }
 
 pub const bites_per_day = 3
@@ -43,6 +44,13 @@ spec fn is_left(plots: [Plot], letter: Char) -> Bool {
 }
 
 pub type Refusal = no_such_word | already_eaten | clogged | no_bites | too_far(Int)
+
+pub table Direction | rows: Int | columns: Int {
+  up                | -1        | 0
+  down              | 1         | 0
+  left              | 0         | -stride
+  right             | 0         | stride
+}
 
 pub data Meal { at: Size, steps: Int }
 pub data Night { new_segment: List<Char>?, castings: List<Char> }
@@ -119,6 +127,32 @@ pub fn Game.find(self, spelling: Str) -> Size {
 }
 
 pub fn Game.steps_to(self, at: Size) -> Int { steps_between(@spot, @page.plots[at].word.spot) }
+
+// Returns where these steps would lead, stopping at the page's edge and at the day's last step.
+pub fn Game.spot_along(self, direction: Direction, steps: Size) -> Spot {
+  reach = min(steps, @steps_left)
+  Spot {
+    row: (@spot.row + direction.rows * reach).clamp(0, @page.rows.size - 1),
+    column: (@spot.column + direction.columns * reach).clamp(margin, layout.page_width - 1),
+  }
+}
+
+// Tunnels as far toward the goal as today's steps allow, and returns how many it took.
+pub fn Game.tunnel(edit self, goal: Spot) -> Int {
+  claim result == steps_between(old @spot, @spot) and @steps_left == old @steps_left - result
+  claim @spot == goal or @steps_left == 0
+  claim steps_between(@spot, goal) == steps_between(old @spot, goal) - result
+  claim identical(self, Game { ..old self, spot: @spot, steps_left: @steps_left })
+
+  rows = (goal.row - @spot.row).clamp(-@steps_left, @steps_left)
+  sideways = (@steps_left - rows.abs()) * stride
+  columns = (goal.column - @spot.column).clamp(-sideways, sideways)
+  reached = Spot { row: @spot.row + rows, column: @spot.column + columns }
+  steps = steps_between(@spot, reached)
+  @spot = reached
+  @steps_left -= steps
+  steps
+}
 
 // Tunnels to the nearest word with this spelling, and eats it.
 pub fn Game.eat(edit self, spelling: Str) -> Meal {

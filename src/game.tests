@@ -85,3 +85,24 @@ test "every letter is accounted for" (foods: List<Food>, orders: List<Order>, se
     expect game.page.words_left() == left.size
   }
 }
+
+test "a far word takes more than a day to reach" {
+  var game = game_on("a\n".repeat(5) + "1234567890 1234567890 far")
+  goal = game.page.plots[game.find("far")].word.spot
+  expect game.tunnel(goal) == 7
+  expect game.spot == Spot { row: 5, column: 10 }
+  expect game.tunnel(goal) == 0
+
+  _ = game.sleep()
+  expect game.tunnel(goal) == 2
+  expect game.eat("far").steps == 0
+}
+
+test "the worm stays on the page" (moves: List<(Direction, Size, Bool)>) {
+  var game = game_on("a\nb\nc")
+  for (direction, steps, then_sleeps) in moves {
+    _ = game.tunnel(game.spot_along(direction, steps))
+    expect 0 <= game.spot.row <= 2 and -2 <= game.spot.column < 60
+    if then_sleeps { _ = game.sleep() }
+  }
+}

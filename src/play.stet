@@ -1,6 +1,7 @@
 // Carries out the player's commands, and tells what came of them.
 import ./commands { Command }
 import ./game { Game, Meal, Night, Refusal }
+import ./page { Spot }
 import ./view
 
 pub data Reply { lines: List<Text>, is_last: Bool = false }
@@ -15,6 +16,8 @@ pub fn answer(edit state: Game, line: Str) -> Reply {
   command = commands.parse(line) catch mistake { return Reply { lines: [mistake.advice] } }
   lines = match command {
     :eat(words) => feed(edit state, words)
+    :go(word) => go_to(edit state, word)
+    :move(direction, steps) => tunnel(edit state, state.spot_along(direction, steps))
     :sleep => sleep(edit state)
     :look => view.day(state)
     :page => view.whole_page(state)
@@ -73,6 +76,22 @@ fn tell_meal(state: Game, meal: Meal) -> List<Text> {
   var lines: List<Text> = ["The worm {approach}eats \"{word.spelling}\"."]
   if state.body.is_clogged() { lines.push("Urp. Unused letters have clogged its stomach.") }
   lines
+}
+
+fn go_to(edit state: Game, word: Str) -> List<Text> {
+  at = state.find(word) catch refusal { return [excuse(state, word, refusal)] }
+  if state.steps_to(at) == 0 { return ["The worm is already there."] }
+  tunnel(edit state, state.page.plots[at].word.spot)
+}
+
+fn tunnel(edit state: Game, goal: Spot) -> List<Text> {
+  if state.steps_left == 0 { return ["The worm is too tired to tunnel. Let it sleep."] }
+  steps = state.tunnel(goal)
+  if steps == 0 { return ["The worm bumps into the edge of the page."] }
+
+  rest = game.steps_between(state.spot, goal)
+  unfinished = if rest == 0 { "" } else { ", with {rest} still to go" }
+  ["The worm tunnels {steps_text(steps)}{unfinished}.", ""] + view.close_up(state)
 }
 
 fn sleep(edit state: Game) -> List<Text> {

@@ -39,3 +39,14 @@ test "whatever is typed gets an answer that's safe to print" (verb: Bool, line: 
   expect not reply.lines.is_empty()
   expect not reply.lines.join("").chars.any(c => c.is_unsafe_to_print())
 }
+
+test "the worm says how far it got" {
+  var state = game_on("a" + "\n1".repeat(20) + "\nfar")
+  expect state.says("up") == "The worm bumps into the edge of the page."
+  expect state.says("go a").starts_with("The worm tunnels 1 step.\n")
+  expect state.says("go a") == "The worm is already there."
+  expect state.says("go b") == "There's no \"b\" on this page."
+  expect state.says("down 2").starts_with("The worm tunnels 2 steps.\n")
+  expect state.says("go far").starts_with("The worm tunnels 4 steps, with 15 still to go.\n")
+  expect state.says("right") == "The worm is too tired to tunnel. Let it sleep."
+}
