@@ -35,6 +35,7 @@ pub const help: List<Text> = [
   "The worm grows in its sleep, once it holds every letter it craves.",
   "More than {body.stomach_room} unused letters clog it, and then it won't eat.",
   "It passes a few each night, and all of them after a day's fast.",
+  "Adjectives are treats, and a happier worm wakes with more steps.",
 ]
 
 pub fn parse(line: Str) -> Command {

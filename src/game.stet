@@ -2,10 +2,11 @@
 import random
 import ./body { Body }
 import ./layout
+import ./mood { Cheer, Event, Mood }
 import ./page { Page, Plot, Spot }
+import ./treats
 
 pub const bites_per_day = 3
-const steps_per_day = 7
 
 // A step takes the worm one row up or down, or up to this many columns sideways.
 pub const stride = 6
@@ -24,6 +25,7 @@ pub type Game {
   pub readonly day: Int,
   pub readonly steps_left: Size,
   pub readonly bites_left: Size,
+  cheer: Cheer,
   rng: random.Rng,
 }
   // Every letter in the worm came from a word that it ate, and none is used twice.
@@ -32,7 +34,7 @@ pub type Game {
   // The worm never waits for a letter that's gone.
   claim every letter in @body.craving { @body.stomach.has(letter) or is_left(@page.plots, letter) }
 
-  claim @steps_left <= 7 and @bites_left <= 3
+  claim @steps_left <= 9 and @bites_left <= 3
   claim every method { page.only_loses_words(old @page, @page) }
 
 spec fn times_eaten(plots: [Plot], letter: Char) -> Int {
@@ -52,8 +54,8 @@ pub table Direction | rows: Int | columns: Int {
   right             | 0         | stride
 }
 
-pub data Meal { at: Size, steps: Int }
-pub data Night { new_segment: List<Char>?, castings: List<Char> }
+pub data Meal { at: Size, steps: Int, events: List<Event> }
+pub data Night { new_segment: List<Char>?, castings: List<Char>, has_fasted: Bool }
 
 pub fn steps_between(from: Spot, to: Spot) -> Int {
   claim result >= 0
@@ -73,7 +75,8 @@ pub fn hatch(text: Str, take rng: random.Rng) -> Game? {
     body,
     spot,
     day: 1,
-    steps_left: steps_per_day,
+    steps_left: mood.mood_of(false, mood.hatching_cheer).steps,
+    cheer: mood.hatching_cheer,
     bites_left: bites_per_day,
     rng,
   }
@@ -126,7 +129,20 @@ pub fn Game.find(self, spelling: Str) -> Size {
   }
 }
 
+pub fn Game.mood(self) -> Mood { mood.mood_of(@body.is_clogged(), @cheer) }
+
 pub fn Game.steps_to(self, at: Size) -> Int { steps_between(@spot, @page.plots[at].word.spot) }
+
+// Lists the words that today's steps could reach, nearest first, and each spelling only once.
+pub fn Game.in_reach(self) -> List<Size> {
+  var found = List<Size>()
+  for at, plot in @page.plots {
+    if not plot.is_eaten and @steps_to(at) <= @steps_left { found.push(at) }
+  }
+
+  var names = Set<Text>()
+  found.sorted_by(at => @steps_to(at)).filter(at => names.add(@page.plots[at].word.name))
+}
 
 // Returns where these steps would lead, stopping at the page's edge and at the day's last step.
 pub fn Game.spot_along(self, direction: Direction, steps: Size) -> Spot {
@@ -186,7 +202,12 @@ pub fn Game.eat(edit self, spelling: Str) -> Meal {
   @bites_left -= 1
   @body.swallow(word.letters)
   @page.eat(at)
-  Meal { at, steps }
+
+  var events = List<Event>()
+  if treats.is_treat(word.name) { events.push(:treat) }
+  if @body.is_clogged() { events.push(:clog) }
+  @cheer = mood.after(@cheer, events)
+  Meal { at, steps, events }
 }
 
 // The worm grows if it can, asks for its next segment, and passes some letters that it can't use.
@@ -199,8 +220,13 @@ pub fn Game.sleep(edit self) -> Night {
   if @body.craving.is_empty() { @body.crave(letters_near(@page, @spot), edit @rng) }
   castings = @body.digest(if has_fasted { @body.stomach.size } else { letters_passed })
 
+  var events: List<Event> = [:night]
+  if has_fasted { events.push(:fast) }
+  if new_segment is not none { events.push(:growth) }
+  @cheer = mood.after(@cheer, events)
+
   @day += 1
-  @steps_left = steps_per_day
+  @steps_left = mood.mood_of(@body.is_clogged(), @cheer).steps
   @bites_left = bites_per_day
-  Night { new_segment, castings }
+  Night { new_segment, castings, has_fasted }
 }

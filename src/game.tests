@@ -10,15 +10,15 @@ test "a worm hatches in the margin, but not on a page without words" {
 
 test "the worm eats the nearest copy of a word, and the first if they tie" {
   var game = game_on("cat\ndog\ncat\nCAT")
-  expect game.eat("Dog") == Meal { at: 1, steps: 2 }
-  expect game.eat("cat") == Meal { at: 0, steps: 1 }
-  expect game.eat("cat") == Meal { at: 2, steps: 2 }
+  expect game.eat("Dog") == Meal { at: 1, steps: 2, events: [] }
+  expect game.eat("cat") == Meal { at: 0, steps: 1, events: [] }
+  expect game.eat("cat") == Meal { at: 2, steps: 2, events: [] }
   expect game.eat("cat") fails :no_bites
   expect game.eat("dog") fails :already_eaten
   expect game.eat("owl") fails :no_such_word
 
   _ = game.sleep()
-  expect game.eat("cat") == Meal { at: 3, steps: 1 }
+  expect game.eat("cat") == Meal { at: 3, steps: 1, events: [] }
 }
 
 test "a word can be eaten with the day's last step, and no further off" {
@@ -105,4 +105,28 @@ test "the worm stays on the page" (moves: List<(Direction, Size, Bool)>) {
     expect 0 <= game.spot.row <= 2 and -2 <= game.spot.column < 60
     if then_sleeps { _ = game.sleep() }
   }
+}
+
+test "a treat cheers the worm, and it wakes with more steps" {
+  var game = game_on("Red big sun")
+  expect game.mood() == :content
+  expect game.eat("red").events == [:treat]
+  expect game.mood() == :happy
+  _ = game.eat("big")
+  expect game.mood() == :blissful
+  _ = game.sleep()
+  expect game.mood() == :happy and game.steps_left == 8
+}
+
+test "a neglected worm grows miserable, but can still get about" {
+  var game = game_on("word")
+  for _ in 0..9 { expect game.sleep().has_fasted }
+  expect game.mood() == :miserable and game.steps_left == 5
+}
+
+test "a clogged worm is queasy, and wakes up slow" {
+  var game = game_on("z".repeat(30) + " z")
+  expect game.eat("z".repeat(30)).events == [:clog]
+  _ = game.sleep()
+  expect game.mood() == :queasy and game.steps_left == 4
 }

@@ -21,7 +21,7 @@ pub fn answer(edit state: Game, line: Str) -> Reply {
     :sleep => sleep(edit state)
     :look => view.day(state)
     :page => view.whole_page(state)
-    :worm => view.whole_worm(state.body, "o_o")
+    :worm => view.whole_worm(state.body, state.mood().face)
     :help => commands.help
     :quit => return Reply { lines: farewell(state), is_last: true }
   }
@@ -74,7 +74,8 @@ fn tell_meal(state: Game, meal: Meal) -> List<Text> {
   word = state.page.plots[meal.at].word
   approach = if meal.steps == 0 { "" } else { "tunnels {steps_text(meal.steps)} and " }
   var lines: List<Text> = ["The worm {approach}eats \"{word.spelling}\"."]
-  if state.body.is_clogged() { lines.push("Urp. Unused letters have clogged its stomach.") }
+  if meal.events.has(:treat) { lines.push("An adjective! It licks up every crumb.") }
+  if meal.events.has(:clog) { lines.push("Urp. Unused letters have clogged its stomach.") }
   lines
 }
 
@@ -100,7 +101,9 @@ fn sleep(edit state: Game) -> List<Text> {
 }
 
 fn tell_night(night: Night) -> List<Text> {
-  var lines: List<Text> = ["The worm curls up between the lines."]
+  var lines: List<Text> = [
+    "The worm curls up between the lines{if night.has_fasted { ", unfed" } else { "" }}.",
+  ]
   if night.new_segment is some(letters) {
     lines.push("In the night it grows a new segment: {view.segment(letters)}!")
   }

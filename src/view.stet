@@ -3,6 +3,7 @@ import unicode
 import ./body { Body }
 import ./game { Game }
 import ./layout { page_width }
+import ./treats
 
 const margin_width = 6
 const label_width = 9
@@ -12,6 +13,8 @@ const rows_around = 9
 
 // The stomach's newest letters are listed, up to this many.
 const letters_listed = 30
+
+const treats_listed = 4
 
 pub fn day(state: Game) -> List<Text> {
   top = max(state.spot.row - rows_around, 0)
@@ -27,14 +30,14 @@ pub fn day(state: Game) -> List<Text> {
     lines.push(in_margin("({below.with_noun("line", "lines")} below)"))
   }
 
-  lines + ["", labeled("Worm", small_worm(state.body, "o_o"))] + needs(state)
+  lines + [""] + status(state)
 }
 
 pub fn whole_page(state: Game) -> List<Text> { rows(state, 0, state.page.rows.size) }
 
-// The worm's own row, and what it has left to do today.
+// The worm's own row, and how it's doing.
 pub fn close_up(state: Game) -> List<Text> {
-  rows(state, state.spot.row, state.spot.row + 1) + needs(state)
+  rows(state, state.spot.row, state.spot.row + 1) + status(state)
 }
 
 fn heading(state: Game) -> Text {
@@ -65,14 +68,25 @@ fn in_margin(text: Str) -> Text {
 
 pub fn labeled(label: Str, text: Str) -> Text { label.pad_end(label_width) + text }
 
-fn needs(state: Game) -> List<Text> {
+fn status(state: Game) -> List<Text> {
   steps = state.steps_left.with_noun("step", "steps")
   bites = state.bites_left.with_noun("bite", "bites")
+  mood = state.mood()
   [
+    labeled("Worm", small_worm(state.body, mood.face)),
+    labeled("Mood", "{mood.name}. {mood.remark}"),
     labeled("Craves", craving(state.body)),
     labeled("Stomach", stomach(state.body)),
+    labeled("Treats", treats_in_reach(state)),
     labeled("Today", "{steps} and {bites} left"),
   ]
+}
+
+fn treats_in_reach(state: Game) -> Text {
+  found = state.in_reach().filter(at => treats.is_treat(state.page.plots[at].word.name))
+  if found.is_empty() { return "none in reach" }
+  nearest = found.first_items(treats_listed)
+  nearest.map(at => "{state.page.plots[at].word.spelling} ({state.steps_to(at)})").join(", ")
 }
 
 fn craving(worm: Body) -> Text {

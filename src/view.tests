@@ -27,8 +27,10 @@ test "a day shows the holes, and the worm under its last meal" {
     "      oooo",
     "",
     "Worm     ~(o_o)",
+    "Mood     content. It hums to itself.",
     "Craves   (o), and will grow it tonight",
     "Stomach  [##............] \"ooo\"",
+    "Treats   none in reach",
     "Today    6 steps and 2 bites left",
   ]
 }
@@ -47,4 +49,9 @@ test "a long worm winds down the screen" {
     "  '-(o)(o)(o_o)",
   ]
   expect small_worm(worm_of(20), "o_o") == "~..{"(o)".repeat(15)}(o_o)"
+}
+
+test "treats in reach are listed, with the steps to each" {
+  state = game_on("a tiny tiny cat\nOld" + "\n1".repeat(9) + "\nred")
+  expect day(state).has("Treats   tiny (1), Old (2)")
 }
