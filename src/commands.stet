@@ -28,7 +28,7 @@ pub const help: List<Text> = [
   "sleep         end the day",
   "look          see today's view again",
   "page          see the whole text",
-  "worm          see the whole worm",
+  "worm          see the whole worm, and its tastes",
   "quit          close the book",
   "",
   "A step is one line up or down, or {game.stride} characters sideways.",
@@ -36,6 +36,8 @@ pub const help: List<Text> = [
   "More than {body.stomach_room} unused letters clog it, and then it won't eat.",
   "It passes a few each night, and all of them after a day's fast.",
   "Adjectives are treats, and a happier worm wakes with more steps.",
+  "Repeat a word, or a first letter, and it forms a taste for life:",
+  "love if it feels fine after that meal, and loathing if it doesn't.",
 ]
 
 pub fn parse(line: Str) -> Command {

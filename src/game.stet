@@ -4,6 +4,7 @@ import ./body { Body }
 import ./layout
 import ./mood { Cheer, Event, Mood }
 import ./page { Page, Plot, Spot }
+import ./tastes { Flavor, Taste, Tastes }
 import ./treats
 
 pub const bites_per_day = 3
@@ -21,6 +22,7 @@ const scent_range = 4
 pub type Game {
   pub readonly page: Page,
   pub readonly body: Body,
+  pub readonly tastes: Tastes,
   pub readonly spot: Spot,
   pub readonly day: Int,
   pub readonly steps_left: Size,
@@ -36,6 +38,7 @@ pub type Game {
 
   claim @steps_left <= 9 and @bites_left <= 3
   claim every method { page.only_loses_words(old @page, @page) }
+  claim every method { tastes.lasts(old @tastes, @tastes) }
 
 spec fn times_eaten(plots: [Plot], letter: Char) -> Int {
   plots.sum(plot => if plot.is_eaten { plot.word.letters.count_of(letter) } else { 0 })
@@ -54,7 +57,7 @@ pub table Direction | rows: Int | columns: Int {
   right             | 0         | stride
 }
 
-pub data Meal { at: Size, steps: Int, events: List<Event> }
+pub data Meal { at: Size, steps: Int, events: List<Event>, new_tastes: List<(Flavor, Taste)> }
 pub data Night { new_segment: List<Char>?, castings: List<Char>, has_fasted: Bool }
 
 pub fn steps_between(from: Spot, to: Spot) -> Int {
@@ -73,6 +76,7 @@ pub fn hatch(text: Str, take rng: random.Rng) -> Game? {
   Game {
     page: fresh,
     body,
+    tastes: Tastes(),
     spot,
     day: 1,
     steps_left: mood.mood_of(false, mood.hatching_cheer).steps,
@@ -203,11 +207,31 @@ pub fn Game.eat(edit self, spelling: Str) -> Meal {
   @body.swallow(word.letters)
   @page.eat(at)
 
+  events = reactions(word, @tastes, @body)
+  @cheer = mood.after(@cheer, events)
+
+  // The worm blames a familiar food for feeling bad, or thanks it for feeling fine.
+  feeling: Taste = if mood.mood_of(@body.is_clogged(), @cheer).is_sour() {
+    :loathes
+  } else {
+    :loves
+  }
+
+  new_tastes = @tastes.remember(word, feeling).map(flavor => (flavor, feeling))
+  Meal { at, steps, events, new_tastes }
+}
+
+fn reactions(word: page.Word, known: Tastes, fed: Body) -> List<Event> {
   var events = List<Event>()
   if treats.is_treat(word.name) { events.push(:treat) }
-  if @body.is_clogged() { events.push(:clog) }
-  @cheer = mood.after(@cheer, events)
-  Meal { at, steps, events }
+  match known.toward(word) {
+    some(:loves) => events.push(:loved)
+    some(:loathes) => events.push(:loathed)
+    none => {}
+  }
+
+  if fed.is_clogged() { events.push(:clog) }
+  events
 }
 
 // The worm grows if it can, asks for its next segment, and passes some letters that it can't use.

@@ -10,15 +10,16 @@ test "a worm hatches in the margin, but not on a page without words" {
 
 test "the worm eats the nearest copy of a word, and the first if they tie" {
   var game = game_on("cat\ndog\ncat\nCAT")
-  expect game.eat("Dog") == Meal { at: 1, steps: 2, events: [] }
-  expect game.eat("cat") == Meal { at: 0, steps: 1, events: [] }
-  expect game.eat("cat") == Meal { at: 2, steps: 2, events: [] }
+  expect game.eat("Dog") == Meal { at: 1, steps: 2, events: [], new_tastes: [] }
+  expect game.eat("cat") == Meal { at: 0, steps: 1, events: [], new_tastes: [] }
+  expect game.eat("cat") == Meal { at: 2, steps: 2, events: [], new_tastes: [] }
   expect game.eat("cat") fails :no_bites
   expect game.eat("dog") fails :already_eaten
   expect game.eat("owl") fails :no_such_word
 
   _ = game.sleep()
-  expect game.eat("cat") == Meal { at: 3, steps: 1, events: [] }
+  expect game.eat("cat")
+    == Meal { at: 3, steps: 1, events: [], new_tastes: [(:word("cat"), :loves)] }
 }
 
 test "a word can be eaten with the day's last step, and no further off" {
@@ -129,4 +130,20 @@ test "a clogged worm is queasy, and wakes up slow" {
   expect game.eat("z".repeat(30)).events == [:clog]
   _ = game.sleep()
   expect game.mood() == :queasy and game.steps_left == 4
+}
+
+test "a word that's eaten in comfort becomes a favorite" {
+  var game = game_on("ox ox ox ox")
+  for _ in 0..2 { expect game.eat("ox").new_tastes.is_empty() }
+  expect game.eat("ox").new_tastes == [(:word("ox"), :loves)]
+  _ = game.sleep()
+  expect game.eat("ox").events == [:loved]
+}
+
+test "a word that clogs the worm as it becomes familiar is loathed for life" {
+  var game = game_on("banana banana banana banana")
+  for _ in 0..2 { _ = game.eat("banana") }
+  expect game.eat("banana").new_tastes == [(:word("banana"), :loathes)]
+  for _ in 0..30 { _ = game.sleep() }
+  expect game.eat("banana").events == [:loathed]
 }

@@ -41,7 +41,11 @@ pub fn words_in(line: Str) -> List<Text> {
 // A paragraph whose lines all fit keeps them, since it may be a poem.
 fn reflow(paragraph: [Text]) -> List<Text> {
   if paragraph.all(line => unicode.display_width(line) <= page_width) { return copy paragraph }
-  wrapping.at_spaces(paragraph.join(" "), F64(page_width), part => F64(unicode.display_width(part)))
+  wrap(paragraph.join(" "), page_width)
+}
+
+pub fn wrap(text: Str, width: Int) -> List<Text> {
+  wrapping.at_spaces(text, F64(width), part => F64(unicode.display_width(part)))
 }
 
 // Breaks a line that had no spaces to wrap at. A word is never split, however long it is.

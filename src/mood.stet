@@ -23,8 +23,12 @@ pub table mood_of(is_clogged: Bool, cheer: Cheer) -> Mood {
   false | 9..=10 => :blissful
 }
 
+pub fn Mood.is_sour(self) -> Bool { self is :queasy | :miserable | :glum }
+
 pub table Event | cheer: Int {
   treat         | 2
+  loved         | 1
+  loathed       | -2
   clog          | -2
   growth        | 1
   fast          | -1

@@ -21,7 +21,7 @@ pub fn answer(edit state: Game, line: Str) -> Reply {
     :sleep => sleep(edit state)
     :look => view.day(state)
     :page => view.whole_page(state)
-    :worm => view.whole_worm(state.body, state.mood().face)
+    :worm => view.whole_worm(state.body, state.mood().face) + view.taste_lines(state.tastes)
     :help => commands.help
     :quit => return Reply { lines: farewell(state), is_last: true }
   }
@@ -33,6 +33,7 @@ pub fn farewell(state: Game) -> List<Text> {
   ["You close the book softly on day {state.day}, with the worm inside.", ""]
     + view.whole_worm(state.body, "-_-")
     + ["", tally(state)]
+    + view.taste_lines(state.tastes)
 }
 
 fn tally(state: Game) -> Text {
@@ -75,7 +76,13 @@ fn tell_meal(state: Game, meal: Meal) -> List<Text> {
   approach = if meal.steps == 0 { "" } else { "tunnels {steps_text(meal.steps)} and " }
   var lines: List<Text> = ["The worm {approach}eats \"{word.spelling}\"."]
   if meal.events.has(:treat) { lines.push("An adjective! It licks up every crumb.") }
+  if meal.events.has(:loved) { lines.push("A favorite! It squirms with joy.") }
+  if meal.events.has(:loathed) { lines.push("Ugh. It swallows with its eyes shut.") }
   if meal.events.has(:clog) { lines.push("Urp. Unused letters have clogged its stomach.") }
+  for (flavor, taste) in meal.new_tastes {
+    lines.push("From now on, it {taste.name} {view.flavor_text(flavor)}.")
+  }
+
   lines
 }
 

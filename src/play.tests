@@ -50,3 +50,11 @@ test "the worm says how far it got" {
   expect state.says("go far").starts_with("The worm tunnels 4 steps, with 15 still to go.\n")
   expect state.says("right") == "The worm is too tired to tunnel. Let it sleep."
 }
+
+test "a new taste is announced, and listed with the worm" {
+  var state = game_on("ox ox ox ox")
+  expect state.says("eat ox ox ox").contains("\nFrom now on, it loves \"ox\".\n")
+  expect state.says("worm") == "   ~(o_o)\nLoves    \"ox\""
+  _ = state.says("sleep")
+  expect state.says("eat ox").contains("A favorite!")
+}

@@ -3,6 +3,7 @@ import unicode
 import ./body { Body }
 import ./game { Game }
 import ./layout { page_width }
+import ./tastes { Flavor, Taste, Tastes }
 import ./treats
 
 const margin_width = 6
@@ -111,6 +112,32 @@ pub fn segment(letters: [Char]) -> Text { "({joined(letters)})" }
 pub fn spaced(letters: [Char]) -> Text { letters.map(letter => "{letter}").join(" ") }
 
 fn joined(letters: [Char]) -> Text { letters.map(letter => "{letter}").join("") }
+
+pub fn flavor_text(flavor: Flavor) -> Text {
+  match flavor {
+    :word(name) => "\"{name}\""
+    :initial(letter) => "{letter}-words"
+  }
+}
+
+table taste_label(taste: Taste) -> Str {
+  :loves   => "Loves"
+  :loathes => "Loathes"
+}
+
+pub fn taste_lines(known: Tastes) -> List<Text> {
+  var lines = List<Text>()
+  for taste in Taste.all {
+    flavors = known.formed.keys().filter(flavor => known.formed[flavor] == taste)
+    if flavors.is_empty() { continue }
+    listed = flavors.map(flavor => flavor_text(flavor)).join(", ")
+    for at, line in layout.wrap(listed, page_width - label_width) {
+      lines.push(labeled(if at == 0 { taste_label(taste) } else { "" }, line))
+    }
+  }
+
+  lines
+}
 
 // The head, and as many of the newest segments as fit on a line.
 fn small_worm(worm: Body, face: Str) -> Text {
