@@ -7,6 +7,7 @@ pub type Command =
   | eat(List<Text>)
   | go(Text)
   | move(Direction, Size)
+  | sniff
   | sleep
   | look
   | page
@@ -25,6 +26,7 @@ pub const help: List<Text> = [
   "eat WORD...   tunnel to the nearest copy of each word, and eat it",
   "go WORD       tunnel toward a word, as far as today's steps allow",
   "down [STEPS]  tunnel that way, and likewise up, left and right",
+  "sniff         find words with the letters it still needs",
   "sleep         end the day",
   "look          see today's view again",
   "page          see the whole text",
@@ -72,6 +74,7 @@ fn step_count(typed: Str) -> Size {
 }
 
 table plain_command(verb: Str) -> Command? {
+  "sniff" or "s"          => :sniff
   "sleep" or "z"          => :sleep
   "look" or ""            => :look
   "page"                  => :page

@@ -9,7 +9,7 @@ pub data Reply { lines: List<Text>, is_last: Bool = false }
 pub fn opening(state: Game) -> List<Text> {
   ["Something stirs in the margin. A bookworm has hatched!", ""]
     + view.day(state)
-    + ["", "Try: eat WORD, sleep or help."]
+    + ["", "Try: sniff, eat WORD, sleep or help."]
 }
 
 pub fn answer(edit state: Game, line: Str) -> Reply {
@@ -18,6 +18,7 @@ pub fn answer(edit state: Game, line: Str) -> Reply {
     :eat(words) => feed(edit state, words)
     :go(word) => go_to(edit state, word)
     :move(direction, steps) => tunnel(edit state, state.spot_along(direction, steps))
+    :sniff => view.scents(state)
     :sleep => sleep(edit state)
     :look => view.day(state)
     :page => view.whole_page(state)

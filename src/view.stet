@@ -3,6 +3,7 @@ import unicode
 import ./body { Body }
 import ./game { Game }
 import ./layout { page_width }
+import ./page { Word }
 import ./tastes { Flavor, Taste, Tastes }
 import ./treats
 
@@ -15,7 +16,7 @@ const rows_around = 9
 // The stomach's newest letters are listed, up to this many.
 const letters_listed = 30
 
-const treats_listed = 4
+const words_listed = 4
 
 pub fn day(state: Game) -> List<Text> {
   top = max(state.spot.row - rows_around, 0)
@@ -85,9 +86,32 @@ fn status(state: Game) -> List<Text> {
 
 fn treats_in_reach(state: Game) -> Text {
   found = state.in_reach().filter(at => treats.is_treat(state.page.plots[at].word.name))
-  if found.is_empty() { return "none in reach" }
-  nearest = found.first_items(treats_listed)
-  nearest.map(at => "{state.page.plots[at].word.spelling} ({state.steps_to(at)})").join(", ")
+  if found.is_empty() { "none in reach" } else { menu(state, found) }
+}
+
+// Says where to find each letter that the worm still needs.
+pub fn scents(state: Game) -> List<Text> {
+  missing = state.body.missing()
+  if missing.is_empty() {
+    return ["The worm has all the letters it needs. Nearby: {scent(state, _ => true)}"]
+  }
+
+  ["The worm sniffs out these words, with the steps to each:"]
+    + missing.map(letter => "  {letter}: {scent(state, word => word.letters.has(letter))}")
+}
+
+fn scent(state: Game, is_wanted: fn(Word) -> Bool) -> Text {
+  found = state.in_reach().filter(at => is_wanted(state.page.plots[at].word))
+  if not found.is_empty() { return menu(state, found) }
+  nearest = game.nearest_where(state.page, state.spot, is_wanted) else return "nothing"
+  "{menu(state, [nearest])}, out of reach today"
+}
+
+// Lists the first few of these words, with the steps to each.
+fn menu(state: Game, found: [Size]) -> Text {
+  found.first_items(words_listed)
+    .map(at => "{state.page.plots[at].word.spelling} ({state.steps_to(at)})")
+    .join(", ")
 }
 
 fn craving(worm: Body) -> Text {

@@ -55,3 +55,11 @@ test "treats in reach are listed, with the steps to each" {
   state = game_on("a tiny tiny cat\nOld" + "\n1".repeat(9) + "\nred")
   expect day(state).has("Treats   tiny (1), Old (2)")
 }
+
+test "sniffing finds each missing letter, even out of reach" {
+  var state = game_on("o oo o" + "\n1".repeat(20) + "\nx")
+  expect scents(state)[1..] == ["  o: o (1), oo (1)"]
+  for word in ["o", "oo", "o"] { _ = state.eat(word) }
+  expect scents(state)
+    == ["The worm has all the letters it needs. Nearby: x (22), out of reach today"]
+}
