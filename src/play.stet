@@ -19,7 +19,7 @@ pub fn answer(edit state: Game, line: Str) -> Reply {
     :go(word) => go_to(edit state, word)
     :move(direction, steps) => tunnel(edit state, state.spot_along(direction, steps))
     :sniff => view.scents(state)
-    :sleep => sleep(edit state)
+    :sleep => return sleep(edit state)
     :look => view.day(state)
     :page => view.whole_page(state)
     :worm => view.whole_worm(state.body, state.mood().face) + view.taste_lines(state.tastes)
@@ -54,6 +54,10 @@ fn feed(edit state: Game, words: [Text]) -> List<Text> {
 
     lines.append(tell_meal(state, meal))
     has_eaten = true
+  }
+
+  if has_eaten and state.page.words_left() == 0 {
+    lines.push("That was the last word. Let it sleep.")
   }
 
   if has_eaten { lines + [""] + view.close_up(state) } else { lines }
@@ -103,9 +107,21 @@ fn tunnel(edit state: Game, goal: Spot) -> List<Text> {
   ["The worm tunnels {steps_text(steps)}{unfinished}.", ""] + view.close_up(state)
 }
 
-fn sleep(edit state: Game) -> List<Text> {
-  night = state.sleep()
-  tell_night(night) + [""] + view.day(state)
+fn sleep(edit state: Game) -> Reply {
+  news = tell_night(state.sleep()) + [""]
+  if state.page.words_left() > 0 { return Reply { lines: news + view.day(state) } }
+  Reply { lines: news + ending(state), is_last: true }
+}
+
+fn ending(state: Game) -> List<Text> {
+  face = state.mood().face
+  view.whole_page(state)
+    + ["", "The page is all lace now. The worm stretches out one last time,", ""]
+    + view.whole_worm(state.body, face)
+    + ["", "spins a cocoon from the punctuation, and on day {state.day} comes out as", ""]
+    + view.moth(state.body, face)
+    + ["", tally(state)]
+    + view.taste_lines(state.tastes)
 }
 
 fn tell_night(night: Night) -> List<Text> {

@@ -1,4 +1,5 @@
 import random
+import ./story
 
 fn game_on(text: Str) -> Game {
   game.hatch(text, random.new(1)) else panic("the test's text has words")
@@ -57,4 +58,51 @@ test "a new taste is announced, and listed with the worm" {
   expect state.says("worm") == "   ~(o_o)\nLoves    \"ox\""
   _ = state.says("sleep")
   expect state.says("eat ox").contains("A favorite!")
+}
+
+test "the night after the last word, the worm becomes a moth" {
+  var state = game_on("o, o!")
+  _ = state.says("eat o")
+  expect not answer(edit state, "sleep").is_last
+  expect state.says("eat o").contains("That was the last word.")
+  reply = answer(edit state, "sleep")
+  expect reply.is_last
+  expect reply.lines.has("      ░, ░!")
+  expect reply.lines.has("Oo the moth, who flutters off to find a library.")
+  expect reply.lines.has("It ate 2 words and grew 2 segments.")
+}
+
+// Heads for the nearest word three times a day, with no thought for cravings or clogs.
+fn Game.graze_to_the_end(edit self) {
+  for _ in 0..10 * @page.plots.size + @page.rows.size {
+    for _ in 0..3 {
+      at = game.nearest_where(@page, @spot, _ => true) else break
+      word = copy @page.plots[at].word.spelling
+      _ = @says("go {word}")
+      _ = @says("eat {word}")
+    }
+
+    if answer(edit self, "sleep").is_last { return }
+  }
+
+  panic("the game didn't end")
+}
+
+test "any text can be eaten to its end" (text: Text, seed: u8) {
+  var state = game.hatch(text, random.new(seed)) else return
+  state.graze_to_the_end()
+  expect state.page.words_left() == 0
+}
+
+test "a story can be eaten to its end, in any script" {
+  var rng = random.new(1)
+  var state = game_on(
+    each(
+      story.generate(edit rng),
+      "İki ΛΌΓΟΣ straße ǅ ﬁn",
+      "本を食べる। किताब, می\u{200c}خورد 책벌레",
+    )
+  )
+  state.graze_to_the_end()
+  expect state.page.words_left() == 0
 }

@@ -191,3 +191,21 @@ pub fn whole_worm(worm: Body, face: Str) -> List<Text> {
 
   lines + [line]
 }
+
+// A moth is named after its first and last segments.
+pub fn moth(worm: Body, face: Str) -> List<Text> {
+  // With the page bare, the last craving's letters can only have been in the stomach.
+  var letters = worm.segments.first() else panic("a worm that ate its whole page has grown")
+  if worm.segments.size > 1 { letters.extend(worm.segments[worm.segments.size - 1]) }
+  letters[0] = unicode.title_char(letters[0])
+  [
+    `       .-""-.   \ /   .-""-.`,
+    "      /  ()  \\ ({face}) /  ()  \\",
+    `      \       \ )=( /       /`,
+    `       >-------)===(-------<`,
+    `      (   o   / )=( \   o   )`,
+    `       '-...-'   V   '-...-'`,
+    "",
+    "{joined(letters)} the moth, who flutters off to find a library.",
+  ]
+}
