@@ -244,10 +244,10 @@ pub fn Game.sleep(edit self) -> Night {
   if @body.craving.is_empty() { @body.crave(letters_near(@page, @spot), edit @rng) }
   castings = @body.digest(if has_fasted { @body.stomach.size } else { letters_passed })
 
-  var events: List<Event> = [:night]
+  var events = List<Event>()
   if has_fasted { events.push(:fast) }
   if new_segment is not none { events.push(:growth) }
-  @cheer = mood.after(@cheer, events)
+  @cheer = mood.after(mood.settled(@cheer), events)
 
   @day += 1
   @steps_left = mood.mood_of(@body.is_clogged(), @cheer).steps

@@ -147,3 +147,14 @@ test "a word that clogs the worm as it becomes familiar is loathed for life" {
   for _ in 0..30 { _ = game.sleep() }
   expect game.eat("banana").events == [:loathed]
 }
+
+test "a miserable worm recovers once it's fed" {
+  var game = game_on("ox ax")
+  for _ in 0..9 { _ = game.sleep() }
+  for word in ["ox", "ax"] {
+    _ = game.eat(word)
+    _ = game.sleep()
+  }
+
+  expect game.mood() == :content
+}

@@ -31,8 +31,7 @@ pub table Event | cheer: Int {
   loathed       | -2
   clog          | -2
   growth        | 1
-  fast          | -1
-  night         | -1
+  fast          | -3
 }
 
 // Cheer stops at both ends of its scale.
@@ -40,5 +39,10 @@ pub fn after(cheer: Cheer, events: [Event]) -> Cheer {
   (cheer + events.sum(event => event.cheer)).clamp(0, 10)
 }
 
+// Sleep brings cheer halfway back to where it began. Without that, a glum worm comes to loathe all
+// that it eats, and never recovers.
+pub fn settled(cheer: Cheer) -> Cheer { hatching_cheer + (cheer - hatching_cheer) / 2 }
+
 expect after(5, [:treat]) == 7 and after(9, [:treat]) == 10
-expect after(1, [:night, :fast]) == 0 and after(0, [:night, :growth]) == 0
+expect after(1, [:fast]) == 0 and after(5, [:loathed, :treat, :clog]) == 3
+expect settled(0) == 3 and settled(5) == 5 and settled(10) == 7
