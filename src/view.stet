@@ -11,6 +11,7 @@ const margin_width = 6
 const label_width = 9
 
 // A day's view has this many rows on each side of the worm, which covers all that it can reach.
+// Near an end of the text it has more on the other side, so that a short text is seen whole.
 const rows_around = 9
 
 // The stomach's newest letters are listed, up to this many.
@@ -19,8 +20,9 @@ const letters_listed = 30
 const words_listed = 4
 
 pub fn day(state: Game) -> List<Text> {
-  top = max(state.spot.row - rows_around, 0)
-  bottom = min(state.spot.row + rows_around + 1, state.page.rows.size)
+  height = min(2 * rows_around + 1, state.page.rows.size)
+  top = (state.spot.row - rows_around).clamp(0, state.page.rows.size - height)
+  bottom = top + height
   var lines: List<Text> = [heading(state), ""]
   if top > 0 {
     lines.push(in_margin("({top.with_noun("line", "lines")} above)"))

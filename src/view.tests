@@ -63,3 +63,7 @@ test "sniffing finds each missing letter, even out of reach" {
   expect scents(state)
     == ["The worm has all the letters it needs. Nearby: x (22), out of reach today"]
 }
+
+test "a short text is shown whole" {
+  expect day(game_on("a\n".repeat(19))).count(line => line == "      a") == 19
+}
