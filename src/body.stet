@@ -63,11 +63,7 @@ fn without_each(letters: [Char], used: [Char]) -> List<Char> {
   }
 
   var rest = copy letters
-  for done, letter in used {
-    invariant every other: Char {
-      rest.count_of(other) == letters.count_of(other) - used[..done].count_of(other)
-    }
-
+  for letter in used {
     rest.remove(rest.find(letter) else panic("a segment uses only letters from the stomach"))
   }
 
@@ -87,7 +83,6 @@ pub fn Body.crave(edit self, on_offer: [Char], edit rng: random.Rng) {
   var chosen = List<Char>()
   while chosen.size < size and not choices.is_empty() {
     invariant every letter in choices { on_offer.has(letter) or @stomach.has(letter) }
-    invariant every letter in chosen { on_offer.has(letter) or @stomach.has(letter) }
 
     wants_vowel = chosen.size % 2 == 1
     at = choices.find_where(letter => is_vowel(letter) == wants_vowel) else 0

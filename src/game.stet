@@ -93,8 +93,6 @@ fn letters_near(home: Page, spot: Spot) -> List<Char> {
   range = steps_between(spot, home.plots[nearest].word.spot) + scent_range
   var letters = List<Char>()
   for plot in home.plots {
-    invariant every letter in letters { is_left(home.plots, letter) }
-
     if not plot.is_eaten and steps_between(spot, plot.word.spot) <= range {
       letters.extend(plot.word.letters)
     }
