@@ -46,7 +46,7 @@ pub fn close_up(state: Game) -> List<Text> {
 
 fn heading(state: Game) -> Text {
   words = state.page.plots.size.with_noun("word", "words")
-  "== Day {state.day} == {state.page.words_left()} of {words} left ".pad_end(
+  "== Day {state.day} == {state.page.words_left().with_commas()} of {words} left ".pad_end(
     margin_width + page_width,
     '=',
   )

@@ -1,7 +1,31 @@
 #!/bin/sh
-# Tries the built program, $PROGRAM, in an empty folder.
+# Plays the built program, $PROGRAM, in an empty folder.
 set -e
 
-printf 'The red cat\n' > tale
-"$PROGRAM" tale < /dev/null > out
-grep -q 'The red cat' out
+# A pasted text is played to its end.
+printf '%s\n' 'The red cat.' . 'eat the red cat' sleep | "$PROGRAM" > out
+grep -qxF '      ░░░ ░░░ ░░░.' out
+grep -qF 'the moth, who flutters off' out
+grep -qxF 'It ate 3 words and grew 1 segment.' out
+
+# A seed repeats a game.
+printf '%s\n' story sniff 'down 2' sleep > moves
+"$PROGRAM" --seed 7 < moves > first
+"$PROGRAM" --seed 7 < moves > second
+cmp first second
+
+# A text as long as a thick novel, from a file and pasted.
+yes 'The quick brown fox jumps over a lazy old dog.' | head -n 30000 > novel
+printf '%s\n' 'eat quick fox' sleep sniff 'down 3' sleep page quit > moves
+"$PROGRAM" novel --seed 1 < moves > from_file
+grep -qF '== Day 3 == 299,998 of 300,000 words left' from_file
+grep -qxF '      The ░░░░░ brown ░░░ jumps over a lazy old dog.' from_file
+{ cat novel; echo .; cat moves; } | "$PROGRAM" --seed 1 | sed -n '/has hatched/,$p' > pasted
+cmp from_file pasted
+
+# One word of a million letters clogs the worm until it has fasted.
+head -c 1000000 /dev/zero | tr '\0' z > word
+{ cat word; printf '\nz\n.\neat '; cat word; printf '\nsleep\neat z\nsleep\neat z\nsleep\n'; } |
+  "$PROGRAM" > out
+grep -qF 'too clogged to face "z"' out
+grep -qxF 'It ate 2 words and grew 3 segments.' out
