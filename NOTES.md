@@ -11,3 +11,18 @@
 4. A new segment asks only for letters that are still in the text or the stomach, and my worm is never left waiting for a letter that's gone.
 5. In a day, my worm tunnels only a short way and eats only a few words. An order that it refuses costs nothing.
 6. Once a taste has formed, it lasts.
+
+## Other rules
+- A word is a run of letters in any script, with its accents and inner apostrophes. Hyphens and digits split words and can't be eaten. Each Chinese character is a word.
+- Case doesn't matter, in letters or in naming a word, but accents do: é isn't e.
+- The page is 60 columns wide. A paragraph keeps its lines if they all fit, and is otherwise filled again. A longer word sticks out. Runs of spaces or blank lines become one, and control characters and soft hyphens are dropped.
+- A file that can't be read or isn't UTF-8 is refused with exit code 2. In typed or pasted lines, a bad byte becomes U+FFFD. A text without words exits with 1.
+- `story` asks for a story only as the first line that isn't blank. Pasting nothing gives a story too.
+- The end of the input ends a paste, and quits the game.
+- Of two copies of a word that are equally near, the worm takes the one that's read first. `eat` with several words stops at the first that's refused, and never moves toward a word that's out of reach.
+- A craving has 3 different letters, and one more for every 3 segments, up to 6. It's drawn from the stomach and from words at most 4 steps beyond the nearest one, and is shorter if those have too few letters. It stays until it's met, and one of each of its letters is kept in the stomach.
+- The worm grows at most one segment a night, and never dies.
+- Cheer runs from 0 to 10 and starts at 5. A treat adds 2, a loved word 1 and a new segment 1. A loathed word or a clog takes 2, and a day's fast 3. Each night first brings it halfway back to 5.
+- A taste for a word outranks one for its first letter.
+- A day's view shows at most 19 lines of the text, the stomach's newest 30 letters and the 4 nearest treats.
+- An empty line means `look`. `e`, `g`, `s`, `z`, `?` and `q` are short for `eat`, `go`, `sniff`, `sleep`, `help` and `quit`, and `exit` quits too.
