@@ -40,6 +40,18 @@ pub type Game {
   claim every method { page.only_loses_words(old @page, @page) }
   claim every method { tastes.lasts(old @tastes, @tastes) }
 
+  // Only a new day brings more steps or bites. Until then, every move and every word is paid for.
+  claim every method {
+    if @day == old @day {
+      @steps_left <= old @steps_left - distance(old @spot, @spot)
+        and @bites_left == old @bites_left - (holes(@page.plots) - holes(old @page.plots))
+    } else {
+      @day == old @day + 1 and @spot == old @spot and @page == old @page
+    }
+  }
+
+spec fn holes(plots: [Plot]) -> Int { plots.count(plot => plot.is_eaten) }
+
 spec fn times_eaten(plots: [Plot], letter: Char) -> Int {
   plots.sum(plot => if plot.is_eaten { plot.word.letters.count_of(letter) } else { 0 })
 }
@@ -60,8 +72,23 @@ pub table Direction | rows: Int | columns: Int {
 pub data Meal { at: Size, steps: Int, events: List<Event>, new_tastes: List<(Flavor, Taste)> }
 pub data Night { new_segment: List<Char>?, castings: List<Char>, has_fasted: Bool }
 
+// The steps between two spots, for claims. It shares nothing with the code, not even `stride`.
+pub spec fn distance(from: Spot, to: Spot) -> Int {
+  rows = max(to.row - from.row, from.row - to.row)
+  columns = max(to.column - from.column, from.column - to.column)
+  rows + (columns + 5) / 6
+}
+
+// No walk is shorter than the distance, if a step is one row or up to six columns.
+pub proof fn no_shortcut(from: Spot, next: Spot, goal: Spot) {
+  require (next.column == from.column and -1 <= next.row - from.row <= 1)
+    or (next.row == from.row and -6 <= next.column - from.column <= 6)
+  claim distance(from, goal) <= 1 + distance(next, goal)
+  claim (distance(from, goal) == 0) == (from == goal)
+}
+
 pub fn steps_between(from: Spot, to: Spot) -> Int {
-  claim result >= 0
+  claim result >= 0 and result == distance(from, to)
 
   (to.row - from.row).abs() + (to.column - from.column).abs().ceil_div(stride)
 }
@@ -157,9 +184,9 @@ pub fn Game.spot_along(self, direction: Direction, steps: Size) -> Spot {
 
 // Tunnels as far toward the goal as today's steps allow, and returns how many it took.
 pub fn Game.tunnel(edit self, goal: Spot) -> Int {
-  claim result == steps_between(old @spot, @spot) and @steps_left == old @steps_left - result
+  claim result == distance(old @spot, @spot) and @steps_left == old @steps_left - result
   claim @spot == goal or @steps_left == 0
-  claim steps_between(@spot, goal) == steps_between(old @spot, goal) - result
+  claim distance(@spot, goal) == distance(old @spot, goal) - result
   claim identical(self, Game { ..old self, spot: @spot, steps_left: @steps_left })
 
   rows = (goal.row - @spot.row).clamp(-@steps_left, @steps_left)
@@ -179,9 +206,7 @@ pub fn Game.eat(edit self, spelling: Str) -> Meal {
 
   // A meal takes one bite, and the steps that lead to it.
   claim if succeeds { @bites_left == old @bites_left - 1 }
-  claim if succeeds {
-    @steps_left == old @steps_left - steps_between(old @spot, @spot)
-  }
+  claim if succeeds { @steps_left == old @steps_left - distance(old @spot, @spot) }
 
   // Just one word goes. The worm is where it stood, and has its letters.
   claim if succeeds {

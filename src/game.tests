@@ -8,6 +8,14 @@ test "a worm hatches in the margin, but not on a page without words" {
   expect hatch("1 + 2", random.new(1)) is none
 }
 
+test "a step is one row, or up to six columns" {
+  from = Spot { row: 5, column: 20 }
+  sign = each(1, -1)
+  sideways = [0, 1, 6, 7, 12, 13].map(columns => Spot { row: 5, column: 20 + sign * columns })
+  expect sideways.map(to => steps_between(from, to)) == [0, 1, 1, 2, 2, 3]
+  expect steps_between(from, Spot { row: 5 + sign * 3, column: 27 }) == 5
+}
+
 test "the worm eats the nearest copy of a word, and the first if they tie" {
   var game = game_on("cat\ndog\ncat\nCAT")
   expect game.eat("Dog") == Meal { at: 1, steps: 2, events: [], new_tastes: [] }
