@@ -53,11 +53,13 @@ pub type Game {
 spec fn holes(plots: [Plot]) -> Int { plots.count(plot => plot.is_eaten) }
 
 spec fn times_eaten(plots: [Plot], letter: Char) -> Int {
-  plots.sum(plot => if plot.is_eaten { plot.word.letters.count_of(letter) } else { 0 })
+  plots.sum(plot => if plot.is_eaten { page.times_spelled(plot.word.spelling, letter) } else { 0 })
 }
 
 spec fn is_left(plots: [Plot], letter: Char) -> Bool {
-  any plot in plots { not plot.is_eaten and plot.word.letters.has(letter) }
+  any plot in plots {
+    not plot.is_eaten and page.times_spelled(plot.word.spelling, letter) > 0
+  }
 }
 
 pub type Refusal = no_such_word | already_eaten | clogged | no_bites | too_far(Int)

@@ -15,6 +15,14 @@ pub type Word {
 }
   // A word feeds the worm the letters that it's spelled with, and no others.
   claim @letters == letters_of(@spelling)
+  claim every letter: Char {
+    @letters.count_of(letter) == times_spelled(@spelling, letter)
+  }
+
+// How often a spelling has this letter, in either case.
+pub spec fn times_spelled(spelling: Str, letter: Char) -> Int {
+  spelling.chars.remaining().count(c => unicode.is_letter(c) and unicode.fold_char(c) == letter)
+}
 
 pub fn Word.new(spelling: Str, spot: Spot) -> Word {
   Word { spelling, name: name_of(spelling), letters: letters_of(spelling), spot }

@@ -18,6 +18,22 @@ test "a word knows its letters, its name and its place" {
   expect word.spot == Spot { row: 1, column: 3 }
 }
 
+fn letters_in(spelling: Str) -> Text {
+  Word(spelling, Spot { row: 0, column: 0 }).letters.map(letter => "{letter}").join("")
+}
+
+test letters_in {
+  "Mississippi" => "mississippi"
+  "O'Clock"     => "oclock"
+  "ÉTÉ"         => "été"
+  "Червь"       => "червь"
+  "ΟΔΌΣ"        => "οδόσ"
+  "οδός"        => "οδόσ"
+  "Straße"      => "straße"
+  "q\u{301}"    => "q"
+  "书"          => "书"
+}
+
 test "no row changes its length as the page is eaten" (text: Text, meals: List<u8>) {
   fresh = Page(text + " naïve q\u{301}x 书虫 किताब")
   var page = copy fresh
