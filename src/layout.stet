@@ -9,8 +9,9 @@ pub data Token { text: Text, is_word: Bool }
 
 // Returns the page's rows, with an empty one between paragraphs.
 pub fn typeset(text: Str) -> List<List<Token>> {
+  // Accents are joined to their letters last, since tidying can bring them together.
   lines =
-    unicode.nfc(text).replace("\r\n", "\n").replace("\r", "\n").lines().map(line => tidy(line))
+    text.replace("\r\n", "\n").replace("\r", "\n").lines().map(line => unicode.nfc(tidy(line)))
   var rows = List<List<Token>>()
   for paragraph in lines.split_where(line => line.is_empty()) {
     if paragraph.is_empty() { continue }

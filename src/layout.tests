@@ -15,6 +15,10 @@ test "a word is a run of letters, in any script" {
   expect words_of("12 + 3 ...").is_empty()
 }
 
+test "an accent joins its letter, even if a dropped character came between them" {
+  expect words_of("cafe{each("\u{ad}", "\u{feff}", "\u{7}")}\u{301}") == ["caf\u{e9}"]
+}
+
 test "short lines are kept, and paragraphs stay apart" {
   expect rows_of("\n\n  O Rose,\r\nthou\tart  sick.\r\r \rThe worm\n\n")
     == ["O Rose,", "thou art sick.", "", "The worm"]
