@@ -71,13 +71,14 @@ fn tokens_of(line: Str) -> List<Token> {
   chars = line.char_list()
   var tokens = List<Token>(), at = 0
   while at < chars.size {
-    is_word = starts_word(chars[at])
+    first = chars[at]
+    is_word = starts_word(first)
     var text = ""
     loop {
       text.push_char(chars[at])
       at += 1
       if at == chars.size { break }
-      if is_word and not continues_word(chars, at) { break }
+      if is_word and not continues_word(first, chars, at) { break }
       if not is_word and starts_word(chars[at]) { break }
     }
 
@@ -92,10 +93,10 @@ fn starts_word(c: Char) -> Bool { unicode.is_letter(c) and unicode.char_width(c)
 // Chinese has no spaces, so each of its characters counts as a word.
 fn stands_alone(c: Char) -> Bool { unicode.script(c) is :han }
 
-fn continues_word(chars: [Char], at: Int) -> Bool {
+fn continues_word(first: Char, chars: [Char], at: Int) -> Bool {
   c = chars[at]
   if unicode.category(c) is :nonspacing_mark | :spacing_mark | :enclosing_mark { return true }
-  if stands_alone(chars[at - 1]) { return false }
+  if stands_alone(first) { return false }
 
   // An apostrophe or a joiner belongs to a word only if the word goes on after it.
   next = if c is '\'' | '’' | '\u{200c}' | '\u{200d}' { chars.get(at + 1) } else { c }

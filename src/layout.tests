@@ -19,6 +19,11 @@ test "an accent joins its letter, even if a dropped character came between them"
   expect words_of("cafe{each("\u{ad}", "\u{feff}", "\u{7}")}\u{301}") == ["caf\u{e9}"]
 }
 
+test "a Chinese character is a word by itself, even with a mark after it" {
+  expect words_of("葛\u{e0100}の町") == ["葛\u{e0100}", "の", "町"]
+  expect words_of("书\u{301}\u{302}'s") == ["书\u{301}\u{302}", "s"]
+}
+
 test "short lines are kept, and paragraphs stay apart" {
   expect rows_of("\n\n  O Rose,\r\nthou\tart  sick.\r\r \rThe worm\n\n")
     == ["O Rose,", "thou art sick.", "", "The worm"]
