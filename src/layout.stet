@@ -16,7 +16,7 @@ pub fn typeset(text: Str) -> List<List<Token>> {
   for paragraph in lines.split_where(line => line.is_empty()) {
     if paragraph.is_empty() { continue }
     if not rows.is_empty() { rows.push([]) }
-    for line in reflow(paragraph) { rows.append(break_to_fit(tokens_of(line))) }
+    for line in reflow(paragraph) { rows.append(break_to_fit(kept_apart(line))) }
   }
 
   rows
@@ -47,6 +47,20 @@ fn reflow(paragraph: [Text]) -> List<Text> {
 
 pub fn wrap(text: Str, width: Int) -> List<Text> {
   wrapping.at_spaces(text, F64(width), part => F64(unicode.display_width(part)))
+}
+
+// A few letters merge with an emoji beside them into one picture, and the row would shift when they
+// were eaten. Zero-width spaces keep such a line's tokens apart.
+fn kept_apart(line: Str) -> List<Token> {
+  var tokens = tokens_of(line)
+  if line.is_ascii() { return tokens }
+  if tokens.sum(token => unicode.display_width(token.text)) != unicode.display_width(line) {
+    for edit token in tokens {
+      if not token.is_word { token.text = "\u{200b}{token.text}\u{200b}" }
+    }
+  }
+
+  tokens
 }
 
 // Breaks a line that had no spaces to wrap at. A word is never split, however long it is.
