@@ -59,6 +59,47 @@ pub type Page {
   // An eaten word never returns, and nothing else about the text ever changes.
   claim every method { only_loses_words(old self, self) }
 
+  // The rows have every word once, in reading order.
+  claim @rows.flat_map(pieces => words_among(pieces)) == range_list(0, @plots.size)
+
+  // Each is on the row that its spot gives, after pieces as wide as its spot's column.
+  claim every row, pieces in @rows { is_placed(pieces, row, @plots) }
+
+spec fn words_among(pieces: [Piece]) -> [Int] {
+  pieces.flat_map(piece => if piece is :word(at) { [Int(at)] } else { [] })
+}
+
+spec fn is_placed(pieces: [Piece], row: Int, plots: [Plot]) -> Bool {
+  every i, piece in pieces {
+    if piece is :word(at) {
+      at < plots.size
+        and plots[at].word.spot.row == row
+        and plots[at].word.spot.column == pieces[..i].sum(earlier => columns_of(earlier, plots))
+    }
+  }
+}
+
+spec fn columns_of(piece: Piece, plots: [Plot]) -> Int {
+  match piece {
+    :gap(text) => unicode.display_width(text)
+    :word(at) => if at < plots.size { unicode.display_width(plots[at].word.spelling) } else { 0 }
+  }
+}
+
+// What a row should look like: its gaps and words as they were, with a hole for each eaten word.
+pub spec fn Page.picture(self, row: Int) -> [u8] {
+  if 0 <= row < @rows.size { @rows[row].flat_map(piece => picture_of(piece, @plots)) } else { [] }
+}
+
+spec fn picture_of(piece: Piece, plots: [Plot]) -> [u8] {
+  match piece {
+    :gap(text) => text.bytes
+    :word(at) if at >= plots.size => []
+    :word(at) if plots[at].is_eaten => "░".bytes.repeat(columns_of(piece, plots))
+    :word(at) => plots[at].word.spelling.bytes
+  }
+}
+
 pub spec fn only_loses_words(before: Page, after: Page) -> Bool {
   after.rows == before.rows
     and after.plots.size == before.plots.size
@@ -70,10 +111,29 @@ pub spec fn only_loses_words(before: Page, after: Page) -> Bool {
 pub fn Page.new(text: Str) -> Page {
   claim every plot in result.plots { not plot.is_eaten }
 
+  // The page has just the words and gaps that the text was set in.
+  claim result.rows.size == layout.typeset(text).size
+  claim every row, tokens in layout.typeset(text) {
+    stands_for(result.rows[row], tokens, result.plots)
+  }
+
+  typeset = layout.typeset(text)
   var plots = List<Plot>(), rows = List<List<Piece>>()
-  for row, tokens in layout.typeset(text) {
+  for row, tokens in typeset {
+    invariant rows.size == row
+    invariant rows.flat_map(done => words_among(done)) == range_list(0, plots.size)
+    invariant every i, done in rows { is_placed(done, i, plots) }
+    invariant every i, done in rows { stands_for(done, typeset[i], plots) }
+
     var pieces = List<Piece>(), column = 0
-    for token in tokens {
+    for at, token in tokens {
+      invariant rows.flat_map(done => words_among(done)) + words_among(pieces)
+        == range_list(0, plots.size)
+      invariant every i, done in rows { is_placed(done, i, plots) }
+      invariant every i, done in rows { stands_for(done, typeset[i], plots) }
+      invariant is_placed(pieces, row, plots) and stands_for(pieces, tokens[..at], plots)
+      invariant column == pieces.sum(piece => columns_of(piece, plots))
+
       if token.is_word {
         pieces.push(:word(plots.size))
         plots.push(Plot { word: Word(token.text, Spot { row, column }), is_eaten: false })
@@ -90,6 +150,15 @@ pub fn Page.new(text: Str) -> Page {
   Page { plots, rows }
 }
 
+spec fn stands_for(pieces: [Piece], tokens: [layout.Token], plots: [Plot]) -> Bool {
+  pieces.size == tokens.size and every i, token in tokens {
+    match pieces[i] {
+      :gap(text) => not token.is_word and text == token.text
+      :word(at) => token.is_word and at < plots.size and plots[at].word.spelling == token.text
+    }
+  }
+}
+
 pub fn Page.eat(edit self, at: Size) {
   // No word is eaten twice.
   proved require at < @plots.size and not @plots[at].is_eaten
@@ -101,6 +170,8 @@ pub fn Page.eat(edit self, at: Size) {
 pub fn Page.words_left(self) -> Int { @plots.count(plot => not plot.is_eaten) }
 
 pub fn Page.row_text(self, row: Int) -> Text {
+  claim result == @picture(row)
+
   parts = @rows[row].map(piece => match piece {
     :gap(text) => copy text
     :word(at) => @plots[at].shown()
