@@ -37,7 +37,11 @@ pub fn day(state: Game) -> List<Text> {
   lines + [""] + status(state)
 }
 
-pub fn whole_page(state: Game) -> List<Text> { rows(state, 0, state.page.rows.size) }
+pub fn whole_page(state: Game) -> List<Text> {
+  claim shows_rows(result, state, 0, state.page.rows.size)
+
+  rows(state, 0, state.page.rows.size)
+}
 
 // The worm's own row, and how it's doing.
 pub fn close_up(state: Game) -> List<Text> {
@@ -52,10 +56,32 @@ fn heading(state: Game) -> Text {
   )
 }
 
+// The lines are these rows of the page, in order and equally indented, and one more for the worm.
+spec fn shows_rows(lines: [Text], state: Game, top: Int, bottom: Int) -> Bool {
+  worm = state.spot.row
+  lines.size == bottom - top + (if top <= worm < bottom { 1 } else { 0 })
+    and every row in top..bottom {
+      line = lines[row - top + (if top <= worm < row { 1 } else { 0 })]
+      picture = state.page.picture(row)
+      line == if picture.is_empty() { picture } else { "      ".bytes + picture }
+    }
+}
+
 // The worm tunnels between the lines, so that it never hides a word or a hole.
 fn rows(state: Game, top: Int, bottom: Int) -> List<Text> {
+  proved require top <= bottom
+  claim shows_rows(result, state, top, bottom)
+
+  // Its head is under its own row, at its own column.
+  claim if top <= state.spot.row < bottom and state.spot.column >= -2 {
+    spec line = result[state.spot.row - top + 1]
+    line.size == 6 + state.spot.column + 1 and line[line.size - 1] == '@'
+  }
+
   var lines = List<Text>()
   for row in top..bottom {
+    invariant shows_rows(lines, state, top, row)
+
     lines.push(in_margin(state.page.row_text(row)))
     if row == state.spot.row {
       tail = "~".repeat(min(state.body.segments.size + 1, 4))
