@@ -28,7 +28,12 @@ pub fn Body.unused_count(self) -> Int {
   @stomach.size - @craving.count(letter => @stomach.has(letter))
 }
 
-pub fn Body.is_clogged(self) -> Bool { @unused_count() > stomach_room }
+pub fn Body.is_clogged(self) -> Bool {
+  // There's room for one of each craved letter, and 14 more.
+  claim result == (@stomach.size > 14 + @craving.count(letter => @stomach.count_of(letter) > 0))
+
+  @unused_count() > stomach_room
+}
 
 pub fn Body.swallow(edit self, letters: [Char]) {
   claim @stomach == old @stomach + letters

@@ -130,12 +130,71 @@ fn letters_near(home: Page, spot: Spot) -> List<Char> {
   letters
 }
 
+// The word at `at` is nearer than the other, or else as near and read no later.
+spec fn comes_first(plots: [Plot], spot: Spot, at: Int, other: Int) -> Bool {
+  if not (0 <= at < plots.size and 0 <= other < plots.size) { return false }
+  lead = distance(spot, plots[other].word.spot) - distance(spot, plots[at].word.spot)
+  lead > 0 or (lead == 0 and at <= other)
+}
+
+spec fn is_copy(plot: Plot, spelling: Str) -> Bool {
+  page.plain_form(plot.word.spelling) == page.plain_form(spelling)
+}
+
+spec fn is_uneaten_copy(plot: Plot, spelling: Str) -> Bool {
+  not plot.is_eaten and is_copy(plot, spelling)
+}
+
+spec fn Game.is_nearest_copy(self, at: Int, spelling: Str) -> Bool {
+  0 <= at < @page.plots.size
+    and is_uneaten_copy(@page.plots[at], spelling)
+    and every other, plot in @page.plots {
+      if is_uneaten_copy(plot, spelling) { comes_first(@page.plots, @spot, at, other) }
+    }
+}
+
+spec fn Game.has_copy_within(self, steps: Int, spelling: Str) -> Bool {
+  any plot in @page.plots {
+    is_uneaten_copy(plot, spelling) and distance(@spot, plot.word.spot) <= steps
+  }
+}
+
+// Whether this reason for refusing a word is true.
+spec fn Game.is_fair(self, refusal: Refusal, spelling: Str) -> Bool {
+  match refusal {
+    :no_such_word => every plot in @page.plots { not is_copy(plot, spelling) }
+    :already_eaten => (any plot in @page.plots { is_copy(plot, spelling) })
+      and every plot in @page.plots { not is_uneaten_copy(plot, spelling) }
+    :clogged => @body.is_clogged()
+    :no_bites => @bites_left == 0
+    :too_far(steps) => steps > @steps_left
+      and @has_copy_within(steps, spelling)
+      and not @has_copy_within(steps - 1, spelling)
+  }
+}
+
 // Finds the nearest uneaten word that passes the test. A tie goes to the one that's read first.
 pub fn nearest_where(home: Page, spot: Spot, test: fn(page.Word) -> Bool) -> Size? {
   claim if result is some(at) { at < home.plots.size and not home.plots[at].is_eaten }
+  claim if result is some(at) { test(home.plots[at].word) }
+  claim every other, plot in home.plots {
+    if not plot.is_eaten and test(plot.word) {
+      result is some(at) and comes_first(home.plots, spot, at, other)
+    }
+  }
 
   var nearest: Size? = none, fewest_steps = 0
   for at, plot in home.plots {
+    invariant if nearest is some(best) {
+      best < at and fewest_steps == distance(spot, home.plots[best].word.spot)
+    }
+
+    invariant every other in 0..at {
+      if not home.plots[other].is_eaten and test(home.plots[other].word) {
+        nearest is some(best) and comes_first(home.plots, spot, best, other)
+      }
+    }
+
     if plot.is_eaten or not test(plot.word) { continue }
     steps = steps_between(spot, plot.word.spot)
     if nearest is none or steps < fewest_steps {
@@ -151,6 +210,11 @@ pub fn nearest_where(home: Page, spot: Spot, test: fn(page.Word) -> Bool) -> Siz
 pub fn Game.find(self, spelling: Str) -> Size {
   claim if succeeds {
     result < @page.plots.size and not @page.plots[result].is_eaten
+  }
+
+  claim if succeeds { @is_nearest_copy(result, spelling) }
+  claim if fails refusal {
+    refusal is :no_such_word | :already_eaten and @is_fair(refusal, spelling)
   }
 
   name = page.name_of(spelling)
@@ -205,6 +269,18 @@ pub fn Game.tunnel(edit self, goal: Spot) -> Int {
 pub fn Game.eat(edit self, spelling: Str) -> Meal {
   claim if fails { identical(self, old self) }
   claim @day == old @day
+
+  // A worm with room and a bite left eats any word that it can reach. Otherwise it says why not.
+  claim succeeds
+    == (not (old @body).is_clogged()
+      and old @bites_left > 0
+      and (old self).has_copy_within(old @steps_left, spelling))
+  claim if fails refusal { (old self).is_fair(refusal, spelling) }
+
+  // It eats the word that was named, and the nearest copy of that.
+  claim if succeeds { (old self).is_nearest_copy(result.at, spelling) }
+  claim if succeeds { result.steps == distance(old @spot, @spot) }
+  claim @body.segments == old @body.segments and @body.craving == old @body.craving
 
   // A meal takes one bite, and the steps that lead to it.
   claim if succeeds { @bites_left == old @bites_left - 1 }

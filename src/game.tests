@@ -30,6 +30,14 @@ test "the worm eats the nearest copy of a word, and the first if they tie" {
     == Meal { at: 3, steps: 1, events: [], new_tastes: [(:word("cat"), :loves)] }
 }
 
+test "case and the shape of an apostrophe don't matter in a name, but accents do" {
+  var game = game_on("résumé resume Don’t cats")
+  expect game.eat("RESUME").at == 1
+  expect game.eat("don't").at == 2
+  expect game.eat(each("dont", "cat", "resumé")) fails :no_such_word
+  expect game.eat("RÉSUMÉ").at == 0
+}
+
 test "a word can be eaten with the day's last step, and no further off" {
   var game = game_on("a\n".repeat(6) + "near\nfar")
   expect game.eat("far") fails :too_far(8)

@@ -19,6 +19,11 @@ pub type Word {
     @letters.count_of(letter) == times_spelled(@spelling, letter)
   }
 
+  claim @name == plain_form(@spelling)
+
+// Two spellings name the same word if they differ only in case, or in the shape of an apostrophe.
+pub spec fn plain_form(spelling: Str) -> [u8] { unicode.name_key(spelling).bytes.replace("’", "'") }
+
 // How often a spelling has this letter, in either case.
 pub spec fn times_spelled(spelling: Str, letter: Char) -> Int {
   spelling.chars.remaining().count(c => unicode.is_letter(c) and unicode.fold_char(c) == letter)
@@ -28,7 +33,11 @@ pub fn Word.new(spelling: Str, spot: Spot) -> Word {
   Word { spelling, name: name_of(spelling), letters: letters_of(spelling), spot }
 }
 
-pub fn name_of(spelling: Str) -> Text { unicode.name_key(spelling).replace("’", "'") }
+pub fn name_of(spelling: Str) -> Text {
+  claim result == plain_form(spelling)
+
+  unicode.name_key(spelling).replace("’", "'")
+}
 
 // Capitals taste the same as small letters.
 fn letters_of(spelling: Str) -> List<Char> {
@@ -134,11 +143,19 @@ pub fn Page.new(text: Str) -> Page {
       invariant is_placed(pieces, row, plots) and stands_for(pieces, tokens[..at], plots)
       invariant column == pieces.sum(piece => columns_of(piece, plots))
 
+      spec placed = pieces
+      spec known = plots
       if token.is_word {
         pieces.push(:word(plots.size))
         plots.push(Plot { word: Word(token.text, Spot { row, column }), is_eaten: false })
       } else {
         pieces.push(:gap(token.text))
+      }
+
+      // A new word leaves the widths of the earlier pieces as they were.
+      prove every i in 0..=at {
+        pieces[..i].sum(piece => columns_of(piece, plots))
+          == placed[..i].sum(piece => columns_of(piece, known))
       }
 
       column += unicode.display_width(token.text)
