@@ -111,9 +111,13 @@ pub fn Body.digest(edit self, limit: Size) -> List<Char> {
   }
 
   claim @segments == old @segments and @craving == old @craving
+  claim if limit >= old @stomach.size { @unused_count() == 0 }
 
   var kept = List<Char>(), passed = List<Char>()
-  for letter in @stomach {
+  for at, letter in @stomach {
+    invariant passed.size <= at
+    invariant if limit >= @stomach.size { kept.size == @craving.count(craved => kept.has(craved)) }
+
     if passed.size < limit and (kept.has(letter) or not @craving.has(letter)) {
       passed.push(letter)
     } else {

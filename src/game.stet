@@ -340,6 +340,30 @@ pub fn Game.sleep(edit self) -> Night {
   claim @day == old @day + 1
   claim @page == old @page and @spot == old @spot
 
+  // A worm with all of its letters grows the segment that it craved, and its old ones stay.
+  spec was = old @body
+  spec is_ready = was.craving.size > 0 and every letter in was.craving { was.stomach.has(letter) }
+  claim if is_ready {
+    @body.segments == was.segments + [was.craving] and result.new_segment == was.craving
+  } else {
+    @body.segments == was.segments and result.new_segment is none
+  }
+
+  // An unmet craving stays, and so do the letters that were gathered for it.
+  claim if was.craving.size > 0 and not is_ready {
+    @body.craving == was.craving
+      and every letter in was.craving { @body.stomach.has(letter) == was.stomach.has(letter) }
+  }
+
+  // No letter appears or vanishes in the night.
+  claim every letter: Char {
+    @body.holds(letter) + result.castings.count_of(letter) == was.holds(letter)
+  }
+
+  // The worm is never stuck for good: it wakes able to move, and a day's fast clears any clog.
+  claim @bites_left == 3 and @steps_left >= 4 and @steps_left == @mood().steps
+  claim if old @bites_left == 3 { not @body.is_clogged() }
+
   has_fasted = @bites_left == bites_per_day
   new_segment = if @body.grow() { @body.segments.last() } else { none }
   if @body.craving.is_empty() { @body.crave(letters_near(@page, @spot), edit @rng) }
