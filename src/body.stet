@@ -14,6 +14,7 @@ pub type Body {
 }
   // A craving never repeats a letter, so one of each is enough to meet it.
   claim every letter: Char { @craving.count_of(letter) <= 1 }
+  claim every segment in @segments { segment.size > 0 }
 
 pub fn Body.new() -> Body { Body {} }
 

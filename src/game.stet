@@ -36,6 +36,9 @@ pub type Game {
   // The worm never waits for a letter that's gone.
   claim every letter in @body.craving { @body.stomach.has(letter) or is_left(@page.plots, letter) }
 
+  // It always craves something, until it has eaten its whole page and grown.
+  claim if @body.craving.is_empty() { is_bare(@page.plots) and @body.segments.size > 0 }
+
   claim @steps_left <= 9 and @bites_left <= 3
   claim every method { page.only_loses_words(old @page, @page) }
   claim every method { tastes.lasts(old @tastes, @tastes) }
@@ -49,6 +52,10 @@ pub type Game {
       @day == old @day + 1 and @spot == old @spot and @page == old @page
     }
   }
+
+pub spec fn is_bare(plots: [Plot]) -> Bool {
+  every plot in plots { plot.is_eaten }
+}
 
 spec fn holes(plots: [Plot]) -> Int { plots.count(plot => plot.is_eaten) }
 
@@ -117,11 +124,14 @@ pub fn hatch(text: Str, take rng: random.Rng) -> Game? {
 
 fn letters_near(home: Page, spot: Spot) -> List<Char> {
   claim every letter in result { is_left(home.plots, letter) }
+  claim result.is_empty() == is_bare(home.plots)
 
   nearest = nearest_where(home, spot, _ => true) else return []
   range = steps_between(spot, home.plots[nearest].word.spot) + scent_range
   var letters = List<Char>()
-  for plot in home.plots {
+  for at, plot in home.plots {
+    invariant if at > nearest { letters.size > 0 }
+
     if not plot.is_eaten and steps_between(spot, plot.word.spot) <= range {
       letters.extend(plot.word.letters)
     }
@@ -354,6 +364,9 @@ pub fn Game.sleep(edit self) -> Night {
     @body.craving == was.craving
       and every letter in was.craving { @body.stomach.has(letter) == was.stomach.has(letter) }
   }
+
+  // With the page bare, the last craving's letters can only have been in the stomach.
+  claim if is_bare(@page.plots) { @body.segments.size > 0 }
 
   // No letter appears or vanishes in the night.
   claim every letter: Char {

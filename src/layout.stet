@@ -5,7 +5,10 @@ import unicode/wrapping
 pub const page_width = 60
 
 // A word, or a run of the spaces, digits and punctuation between words.
-pub data Token { text: Text, is_word: Bool }
+pub type Token { pub readonly text: Text, pub readonly is_word: Bool }
+  claim if @is_word { has_letter(@text) }
+
+pub spec fn has_letter(text: Str) -> Bool { text.chars.remaining().any(c => unicode.is_letter(c)) }
 
 // Returns the page's rows, with an empty one between paragraphs.
 pub fn typeset(text: Str) -> List<List<Token>> {

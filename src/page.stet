@@ -19,6 +19,7 @@ pub type Word {
     @letters.count_of(letter) == times_spelled(@spelling, letter)
   }
 
+  claim @letters.size > 0
   claim @name == plain_form(@spelling)
 
 // Two spellings name the same word if they differ only in case, or in the shape of an apostrophe.
@@ -30,6 +31,8 @@ pub spec fn times_spelled(spelling: Str, letter: Char) -> Int {
 }
 
 pub fn Word.new(spelling: Str, spot: Spot) -> Word {
+  proved require layout.has_letter(spelling)
+
   Word { spelling, name: name_of(spelling), letters: letters_of(spelling), spot }
 }
 

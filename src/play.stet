@@ -114,6 +114,8 @@ fn sleep(edit state: Game) -> Reply {
 }
 
 fn ending(state: Game) -> List<Text> {
+  proved require state.body.segments.size > 0
+
   face = state.mood().face
   view.whole_page(state)
     + ["", "The page is all lace now. The worm stretches out one last time,", ""]

@@ -222,8 +222,10 @@ pub fn whole_worm(worm: Body, face: Str) -> List<Text> {
 
 // A moth is named after its first and last segments.
 pub fn moth(worm: Body, face: Str) -> List<Text> {
-  // With the page bare, the last craving's letters can only have been in the stomach.
-  var letters = worm.segments.first() else panic("a worm that ate its whole page has grown")
+  proved require worm.segments.size > 0
+  claim never panics
+
+  var letters = worm.segments[0]
   if worm.segments.size > 1 { letters.extend(worm.segments[worm.segments.size - 1]) }
   letters[0] = unicode.title_char(letters[0])
   [
