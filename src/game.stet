@@ -69,6 +69,19 @@ spec fn is_left(plots: [Plot], letter: Char) -> Bool {
   }
 }
 
+// The letter is in an uneaten word that's at most 4 steps beyond the nearest one.
+spec fn is_scented(plots: [Plot], spot: Spot, letter: Char) -> Bool {
+  any plot in plots {
+    is_in_range(plots, spot, plot) and plot.word.letters.has(letter)
+  }
+}
+
+spec fn is_in_range(plots: [Plot], spot: Spot, plot: Plot) -> Bool {
+  not plot.is_eaten and every other in plots {
+    other.is_eaten or distance(spot, plot.word.spot) <= distance(spot, other.word.spot) + 4
+  }
+}
+
 pub type Refusal = no_such_word | already_eaten | clogged | no_bites | too_far(Int)
 
 pub table Direction | rows: Int | columns: Int {
@@ -104,6 +117,10 @@ pub fn steps_between(from: Spot, to: Spot) -> Int {
 
 // Returns none if the text has no words.
 pub fn hatch(text: Str, take rng: random.Rng) -> Game? {
+  claim if result is some(game) {
+    every letter in game.body.craving { is_scented(game.page.plots, game.spot, letter) }
+  }
+
   fresh = Page(text)
   first = try fresh.plots.first()
   spot = Spot { row: first.word.spot.row, column: margin }
@@ -125,6 +142,7 @@ pub fn hatch(text: Str, take rng: random.Rng) -> Game? {
 fn letters_near(home: Page, spot: Spot) -> List<Char> {
   claim every letter in result { is_left(home.plots, letter) }
   claim result.is_empty() == is_bare(home.plots)
+  claim every letter: Char { result.has(letter) == is_scented(home.plots, spot, letter) }
 
   nearest = nearest_where(home, spot, _ => true) else return []
   range = steps_between(spot, home.plots[nearest].word.spot) + scent_range
@@ -363,6 +381,13 @@ pub fn Game.sleep(edit self) -> Night {
   claim if was.craving.size > 0 and not is_ready {
     @body.craving == was.craving
       and every letter in was.craving { @body.stomach.has(letter) == was.stomach.has(letter) }
+  }
+
+  // A new craving is for letters that are in the stomach or near by.
+  claim if is_ready {
+    every letter in @body.craving {
+      @body.stomach.has(letter) or is_scented(@page.plots, @spot, letter)
+    }
   }
 
   // With the page bare, the last craving's letters can only have been in the stomach.

@@ -57,6 +57,41 @@ test "a segment grows overnight, and the next craving follows" {
   expect game.body.craving.sorted() == "dgo".char_list()
 }
 
+fn Game.craves(self) -> Text { @body.craving.sorted().map(letter => "{letter}").join("") }
+
+// These pages have so few letters that the worm craves all that are in range.
+test "a craving reaches 4 steps beyond the nearest word, and no further" (seed: u8) {
+  // From the margin, a is 1 step away, b is 5 and c is 6.
+  expect game_on("a\n1\n1\n1\nb\nc", seed).craves() == "ab"
+  expect game_on("a{"1".repeat(27)}bc", seed).craves() == "abc"
+  expect game_on("a{"1".repeat(28)}bc", seed).craves() == "a"
+}
+
+test "a later craving's range is measured from the worm, and holes don't count" (seed: u8) {
+  var game = game_on("a\n1\n1\na\n1\n1\nb\n1\n1\n1\nc\nd", seed)
+  for _ in 0..2 { _ = game.eat("a") }
+
+  // The spare a is in the stomach. From row 3, b is 3 steps away, c is 7 and d is 8.
+  expect game.sleep().new_segment == ['a']
+  expect game.craves() == "abc"
+}
+
+test "a word 5 steps beyond the nearest isn't craved after a night either" (seed: u8) {
+  var game = game_on("a\n1\n1\n1\n1\nb\n1\n1\n1\nc\nd", seed)
+  _ = game.eat("a")
+  _ = game.sleep()
+  expect game.craves() == "bc"
+}
+
+test "a craving comes only from the stomach once the page is bare" {
+  var game = game_on("ooo")
+  _ = game.eat("ooo")
+  _ = game.sleep()
+  expect game.craves() == "o"
+  _ = game.sleep()
+  expect game.craves() == "" and game.body.segments == [['o'], ['o']]
+}
+
 test "a clogged worm won't eat, and a day's fast clears it" {
   var game = game_on("z".repeat(500) + "\nz")
   _ = game.eat("z".repeat(500))
