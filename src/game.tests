@@ -170,6 +170,31 @@ test "a treat cheers the worm, and it wakes with more steps" {
   expect game.mood() == :happy and game.steps_left == 8
 }
 
+test "a new segment's cheer decides the morning's mood" {
+  // Both worms eat one treat. Only the first has then had all that it craves.
+  var grown = game_on("odd"), waiting = game_on("odd x")
+  _ = grown.eat("odd")
+  _ = waiting.eat("odd")
+  expect grown.cheer == 7 and waiting.cheer == 7
+
+  expect grown.sleep().new_segment is not none
+  expect grown.cheer == 7 and grown.mood() == :happy and grown.steps_left == 8
+
+  expect waiting.sleep().new_segment is none
+  expect waiting.cheer == 6 and waiting.mood() == :content and waiting.steps_left == 7
+}
+
+test "a new segment softens a day's fast" {
+  var game = game_on("oo")
+  _ = game.eat("oo")
+  _ = game.sleep()
+  expect game.cheer == 6
+
+  // The second o makes a segment. Without it, the worm would wake at 2.
+  night = game.sleep()
+  expect night.has_fasted and night.new_segment == ['o'] and game.cheer == 3
+}
+
 test "a neglected worm grows miserable, but can still get about" {
   var game = game_on("word")
   for _ in 0..9 { expect game.sleep().has_fasted }
