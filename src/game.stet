@@ -43,15 +43,18 @@ pub type Game {
   claim every method { page.only_loses_words(old @page, @page) }
   claim every method { tastes.lasts(old @tastes, @tastes) }
 
-  // Only a new day brings more steps or bites. Until then, every move and every word is paid for.
-  claim every method {
-    if @day == old @day {
-      @steps_left <= old @steps_left - distance(old @spot, @spot)
-        and @bites_left == old @bites_left - (holes(@page.plots) - holes(old @page.plots))
-    } else {
-      @day == old @day + 1 and @spot == old @spot and @page == old @page
-    }
+  claim every method { keeps_to_budget(old self, self) }
+
+// Only a new day brings more steps or bites. Until then, every move and every word is paid for.
+pub spec fn keeps_to_budget(before: Game, after: Game) -> Bool {
+  if after.day == before.day {
+    after.steps_left <= before.steps_left - distance(before.spot, after.spot)
+      and after.bites_left
+        == before.bites_left - (holes(after.page.plots) - holes(before.page.plots))
+  } else {
+    after.day == before.day + 1 and after.spot == before.spot and after.page == before.page
   }
+}
 
 pub spec fn is_bare(plots: [Plot]) -> Bool {
   every plot in plots { plot.is_eaten }

@@ -2,6 +2,7 @@
 import ./commands { Command }
 import ./game { Game, Meal, Night, Refusal }
 import ./page { Spot }
+import ./tastes
 import ./view
 
 pub data Reply { lines: List<Text>, is_last: Bool = false }
@@ -13,6 +14,11 @@ pub fn opening(state: Game) -> List<Text> {
 }
 
 pub fn answer(edit state: Game, line: Str) -> Reply {
+  // No command gets round the game's rules, as one could by swapping in another Game.
+  claim page.only_loses_words(old state.page, state.page)
+  claim tastes.lasts(old state.tastes, state.tastes)
+  claim game.keeps_to_budget(old state, state)
+
   command = commands.parse(line) catch mistake { return Reply { lines: [mistake.advice] } }
   lines = match command {
     :eat(words) => feed(edit state, words)
