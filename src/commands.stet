@@ -94,5 +94,10 @@ expect parse("Left 3") == :move(:left, 3)
 expect parse(each("up 0", "up -1", "up a bit", "up 99999999999999999999")) fails :how_far
 expect parse("Sleep") == :sleep
 expect parse("") == :look
+expect parse("e cat") == :eat(["cat"]) and parse("g cat") == :go("cat")
+
+expect ["s", "z", "?", "q", "exit"].map(line => parse(line))
+  == [:sniff, :sleep, :help, :quit, :quit]
+
 expect parse("quit it") fails :unknown
 expect parse("dance") fails :unknown

@@ -29,6 +29,11 @@ test "short lines are kept, and paragraphs stay apart" {
     == ["O Rose,", "thou art sick.", "", "The worm"]
 }
 
+test "a line that just fits is kept" {
+  line = "word ".repeat(11) + "sixty"
+  expect rows_of("The\n{line}\nend\nof it") == ["The", line, "end", "of it"]
+}
+
 test "a paragraph with a long line is filled again" {
   expect rows_of("word ".repeat(13) + "\nend") == ["word ".repeat(12).trim(), "word end"]
 }

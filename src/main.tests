@@ -23,6 +23,14 @@ test "a missing file is reported" with scenarios {
   })
 }
 
+test "a file that isn't UTF-8 is refused" with scenarios {
+  with_tool(() => {
+    scenarios.write_file("tale", concat(["caf", [0xe9]]))
+    refused = run_command("tale")
+    expect refused.exit_code == 2 and refused.stdout == "" and refused.stderr.contains("UTF-8")
+  })
+}
+
 test "a file without words is reported" with scenarios {
   with_tool(() => {
     expect run_command("sums")

@@ -60,6 +60,16 @@ test "a new taste is announced, and listed with the worm" {
   expect state.says("eat ox").contains("A favorite!")
 }
 
+test "treats, loathed words and fasts are each remarked on" {
+  var state = game_on("red banana banana banana banana")
+  expect state.says("eat red").contains("\nAn adjective! It licks up every crumb.\n")
+  _ = state.says("sleep")
+  expect state.says("sleep").starts_with("The worm curls up between the lines, unfed.\n")
+  expect state.says("eat banana banana banana").contains("it loathes \"banana\"")
+  for _ in 0..2 { _ = state.says("sleep") }
+  expect state.says("eat banana").contains("\nUgh. It swallows with its eyes shut.\n")
+}
+
 test "the night after the last word, the worm becomes a moth" {
   var state = game_on("o, o!")
   _ = state.says("eat o")

@@ -67,3 +67,49 @@ test "sniffing finds each missing letter, even out of reach" {
 test "a short text is shown whole" {
   expect day(game_on("a\n".repeat(19))).count(line => line == "      a") == 19
 }
+
+test "a treat that takes the day's last step is in reach, and the next is not" {
+  expect day(game_on("a\n".repeat(6) + "red\nbig")).has("Treats   red (7)")
+}
+
+test "only the 4 nearest treats are listed, nearest first" {
+  state = game_on("{"1".repeat(20)} far bad\nred\nbig\nold\nwet")
+  expect day(state).has("Treats   red (2), big (3), old (4), bad (5)")
+}
+
+test "the worm asks and sniffs for just the letters that it lacks" {
+  var state = game_on("o\nx\noo")
+  _ = state.eat("o")
+  expect day(state).has("Craves   (xo), and still needs x")
+  expect scents(state)[1..] == ["  x: x (1)"]
+}
+
+test "the stomach shows its newest 30 letters, and whether it's clogged" {
+  newest = "o".repeat(29) + "x"
+  var full = game_on(newest), overfull = game_on("x{newest}")
+  _ = full.eat(newest)
+  _ = overfull.eat("x{newest}")
+  expect day(full).has("Stomach  [##############] \"{newest}\" CLOGGED")
+  expect day(overfull).has("Stomach  [##############] ...\"{newest}\" CLOGGED")
+}
+
+test "loves and loathings are listed apart" {
+  var known = Tastes()
+  for _ in 0..5 {
+    _ = known.remember(Word("ox", page.Spot { row: 0, column: 0 }), :loathes)
+    _ = known.remember(Word("yak", page.Spot { row: 0, column: 0 }), :loves)
+  }
+
+  expect taste_lines(known) == ["Loves    \"yak\", y-words", "Loathes  \"ox\", o-words"]
+}
+
+test "a moth is named after its first and last segments" {
+  var worm = Body(), rng = random.new(1)
+  for letter in "abc".chars {
+    worm.crave([letter], edit rng)
+    worm.swallow([letter])
+    _ = worm.grow()
+  }
+
+  expect moth(worm, "o_o").last() == "Ac the moth, who flutters off to find a library."
+}
