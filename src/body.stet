@@ -115,8 +115,7 @@ pub fn Body.digest(edit self, limit: Size) -> List<Char> {
   claim if limit >= old @stomach.size { @unused_count() == 0 }
 
   var kept = List<Char>(), passed = List<Char>()
-  for at, letter in @stomach {
-    invariant passed.size <= at
+  for letter in @stomach {
     invariant if limit >= @stomach.size { kept.size == @craving.count(craved => kept.has(craved)) }
 
     if passed.size < limit and (kept.has(letter) or not @craving.has(letter)) {

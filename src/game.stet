@@ -220,6 +220,7 @@ pub fn nearest_where(home: Page, spot: Spot, test: fn(page.Word) -> Bool) -> Siz
       best < at and fewest_steps == distance(spot, home.plots[best].word.spot)
     }
 
+    // The word that's held beats every other that has been seen so far.
     invariant every other in 0..at {
       if not home.plots[other].is_eaten and test(home.plots[other].word) {
         nearest is some(best) and comes_first(home.plots, spot, best, other)

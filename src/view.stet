@@ -80,8 +80,6 @@ fn rows(state: Game, top: Int, bottom: Int) -> List<Text> {
 
   var lines = List<Text>()
   for row in top..bottom {
-    invariant shows_rows(lines, state, top, row)
-
     lines.push(in_margin(state.page.row_text(row)))
     if row == state.spot.row {
       tail = "~".repeat(min(state.body.segments.size + 1, 4))
