@@ -8,14 +8,16 @@
 1. An eaten word leaves a hole of exactly the same length, and the rest of the page stays as it was.
 2. An eaten word never returns, and is never eaten twice.
 3. Every letter in my worm came from a word it ate, and no letter is used twice.
-4. A new segment asks only for letters that are still in the text or the stomach, and my worm is never left waiting for a letter that's gone.
+4. A new segment asks only for letters that are still in the text or the stomach, and my worm is never left waiting for a letter that's gone. It always craves something while words are left.
 5. In a day, my worm tunnels only a short way and eats only a few words. An order that it refuses costs nothing.
 6. Once a taste has formed, it lasts.
+7. My worm eats the word that I named, and refuses only when that word is missing or too far, or it's clogged or full.
+8. A worm with all of its letters grows that night, and never loses a segment. A day's fast clears any clog.
 
 ## Other rules
-- A word is a run of letters in any script, with its accents and inner apostrophes. Hyphens and digits split words and can't be eaten. Each Chinese character is a word.
+- A word is a run of letters in any script, with its accents and inner apostrophes. Hyphens and digits split words and can't be eaten. Each Chinese character is a word, with any marks that follow it.
 - Case doesn't matter, in letters or in naming a word, but accents do: é isn't e.
-- The page is 60 columns wide. A paragraph keeps its lines if they all fit, and is otherwise filled again. A longer word sticks out. Runs of spaces or blank lines become one, and control characters and soft hyphens are dropped.
+- The page is 60 columns wide. A paragraph keeps its lines if they all fit, and is otherwise filled again. A longer word sticks out. Runs of spaces or blank lines become one, and control characters and soft hyphens are dropped. A line in which a letter would merge with an emoji, as in ℹ🏽, gets zero-width spaces to keep them apart.
 - A file that can't be read or isn't UTF-8 is refused with exit code 2. In typed or pasted lines, a bad byte becomes U+FFFD. A text without words exits with 1.
 - `story` asks for a story only as the first line that isn't blank. Pasting nothing gives a story too.
 - The end of the input ends a paste, and quits the game.
