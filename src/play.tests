@@ -116,3 +116,19 @@ test "a story can be eaten to its end, in any script" {
   state.graze_to_the_end()
   expect state.page.words_left() == 0
 }
+
+test "naming Maße doesn't eat Masse" {
+  var state = game_on("Masse\nMaße")
+  expect state.says("eat Maße").starts_with("The worm tunnels 2 steps and eats \"Maße\".\n")
+}
+
+test "a nearer ss doesn't put ß out of reach" {
+  var state = game_on("ss\nß")
+  expect state.says("sniff").lines().has("  ß: ß (2)")
+}
+
+test "a word that's printed with a ligature feeds the worm the letters that were typed" {
+  var state = game_on("ﬁne oﬃce")
+  _ = state.says("eat fine office")
+  expect state.body.stomach == "fineoffice".char_list()
+}
