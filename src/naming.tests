@@ -1,0 +1,57 @@
+// Names words in every script as a player would, and looks at what the worm then eats.
+import random
+import unicode
+import ./game { Game }
+import ./play
+
+fn game_on(text: Str) -> Game? { game.hatch(text, random.new(1)) }
+
+fn Game.says(edit self, line: Str) -> List<Text> { play.answer(edit self, line).lines }
+
+fn characters_where(test: fn(Char) -> Bool) -> List<Char> {
+  var found = List<Char>()
+  for code in 0..=0x10ffff {
+    if Char.of(u32(code)) is some(c) and test(c) { found.push(c) }
+  }
+
+  found
+}
+
+// Pairs each letter with the other spellings that some rule of Unicode's takes it for.
+fn lookalikes() -> List<(Text, Text)> {
+  characters_where(c => unicode.is_letter(c)).flat_map(c => {
+    letter = "{c}"
+    others: List<Text> = [unicode.fold_full(letter), unicode.upper(letter), unicode.nfkc(letter)]
+    others.filter(other => other != letter).map(other => (letter, other))
+  })
+}
+
+test "naming a word feeds the worm that word's letters, whatever else is nearer" {
+  for (letter, other) in lookalikes() {
+    for text in ["x{letter}\nx{other}", "x{other}\nx{letter}"] {
+      fresh = game_on(text) else panic("x is a word")
+      for plot in fresh.page.plots {
+        var state = copy fresh
+        _ = state.says("eat {plot.word.spelling}")
+        expect state.body.stomach == plot.word.letters
+      }
+    }
+  }
+}
+
+test "a word that's sniffed out gives its letter, for the steps that were listed" {
+  for (letter, other) in lookalikes() {
+    var fresh = game_on("{other}\n{letter}") else continue
+    for hint in fresh.says("sniff")[1..] {
+      (wanted, some(menu)) = hint.trim().cut_text(": ") else panic("a hint names its letter")
+      for item in menu.split_text(", ") {
+        expect item != "out of reach today"
+        (word, some(steps)) = item.cut(' ') else panic("a word is listed with its steps")
+        var state = copy fresh
+        _ = state.says("eat {word}")
+        expect state.body.stomach.any(eaten => "{eaten}" == wanted)
+        expect "({fresh.steps_left - state.steps_left})" == steps
+      }
+    }
+  }
+}
