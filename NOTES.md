@@ -16,8 +16,8 @@
 
 ## Other rules
 - A word is a run of letters in any script, with its accents and inner apostrophes. Hyphens and digits split words and can't be eaten. Each Chinese character is a word, with any marks that follow it.
-- Case doesn't matter, in letters or in naming a word, but accents do: é isn't e.
-- The page is 60 columns wide. A paragraph keeps its lines if they all fit, and is otherwise filled again. A longer word sticks out. Runs of spaces or blank lines become one, and control characters and soft hyphens are dropped. A line in which a letter would merge with an emoji, as in ℹ🏽, gets zero-width spaces to keep them apart.
+- Case doesn't matter, in letters or in naming a word, but accents do: é isn't e. Nor is ß ss.
+- The page is 60 columns wide. A paragraph keeps its lines if they all fit, and is otherwise filled again. A longer word sticks out. Runs of spaces or blank lines become one, and control characters and soft hyphens are dropped. A ligature such as ﬁ is set as its separate letters. A line in which a letter would merge with an emoji, as in ℹ🏽, gets zero-width spaces to keep them apart.
 - A file that can't be read or isn't UTF-8 is refused with exit code 2. In typed or pasted lines, a bad byte becomes U+FFFD. A text without words exits with 1.
 - `story` asks for a story only as the first line that isn't blank. Pasting nothing gives a story too.
 - The end of the input ends a paste, and quits the game.

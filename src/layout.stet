@@ -25,11 +25,14 @@ pub fn typeset(text: Str) -> List<List<Token>> {
   rows
 }
 
-// Leaves one space between words, and nothing that could give orders to a terminal.
+// Leaves one space between words, and nothing that could give orders to a terminal. A printer's
+// ligature, such as the ﬁ in text from a PDF, becomes the letters that it stands for.
 pub fn tidy(line: Str) -> Text {
   var safe = ""
   for c in line.chars {
-    if c.is_space() or not (c.is_unsafe_to_print() or c is '\u{ad}' | '\u{feff}') {
+    if c is 'ﬀ'..='ﬆ' | 'ﬓ'..='ﬗ' {
+      safe.add(unicode.nfkc("{c}"))
+    } else if c.is_space() or not (c.is_unsafe_to_print() or c is '\u{ad}' | '\u{feff}') {
       safe.push_char(c)
     }
   }

@@ -23,7 +23,17 @@ pub type Word {
   claim @name == plain_form(@spelling)
 
 // Two spellings name the same word if they differ only in case, or in the shape of an apostrophe.
-pub spec fn plain_form(spelling: Str) -> [u8] { unicode.name_key(spelling).bytes.replace("’", "'") }
+pub spec fn plain_form(spelling: Str) -> [u8] {
+  spelling.chars.remaining().flat_map(c => {
+    if unicode.is_letter(c) {
+      "{unicode.fold_char(c)}".bytes
+    } else if c == '’' {
+      "'".bytes
+    } else {
+      "{c}".bytes
+    }
+  })
+}
 
 // How often a spelling has this letter, in either case.
 pub spec fn times_spelled(spelling: Str, letter: Char) -> Int {
@@ -36,10 +46,22 @@ pub fn Word.new(spelling: Str, spot: Spot) -> Word {
   Word { spelling, name: name_of(spelling), letters: letters_of(spelling), spot }
 }
 
+// A name keeps each letter as the worm tastes it, so all of a word's copies make the same meal.
 pub fn name_of(spelling: Str) -> Text {
   claim result == plain_form(spelling)
 
-  unicode.name_key(spelling).replace("’", "'")
+  var name = ""
+  for c in spelling.chars {
+    invariant name.bytes + plain_form(_rest) == plain_form(spelling)
+
+    if unicode.is_letter(c) {
+      name.push_char(unicode.fold_char(c))
+    } else {
+      name.push_char(if c == '’' { '\'' } else { c })
+    }
+  }
+
+  name
 }
 
 // Capitals taste the same as small letters.
