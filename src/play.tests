@@ -132,3 +132,9 @@ test "a word that's printed with a ligature feeds the worm the letters that were
   _ = state.says("eat fine office")
   expect state.body.stomach == "fineoffice".char_list()
 }
+
+test "İ is a capital like any other" {
+  var state = game_on("İki")
+  expect state.body.craving.sorted() == ['i', 'k']
+  expect state.says("eat iki").contains("eats \"İki\"")
+}
