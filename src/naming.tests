@@ -55,3 +55,15 @@ test "a word that's sniffed out gives its letter, for the steps that were listed
     }
   }
 }
+
+test "a capital has the name and the taste of its small letter" {
+  for capital in characters_where(c => unicode.is_letter(c) and unicode.lower_char(c) != c) {
+    spellings: List<Text> = ["{capital}", "{unicode.lower_char(capital)}"]
+    for (shown, typed) in [(spellings[0], spellings[1]), (spellings[1], spellings[0])] {
+      var state = game_on(shown) else panic("a letter is a word")
+      other = game_on(typed) else panic("a letter is a word")
+      _ = state.says("eat {typed}")
+      expect state.body.stomach == other.body.craving
+    }
+  }
+}
