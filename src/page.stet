@@ -26,7 +26,7 @@ pub type Word {
 pub spec fn plain_form(spelling: Str) -> [u8] {
   spelling.chars.remaining().flat_map(c => {
     if unicode.is_letter(c) {
-      "{unicode.fold_char(c)}".bytes
+      "{caseless(c)}".bytes
     } else if c == '’' {
       "'".bytes
     } else {
@@ -37,11 +37,19 @@ pub spec fn plain_form(spelling: Str) -> [u8] {
 
 // How often a spelling has this letter, in either case.
 pub spec fn times_spelled(spelling: Str, letter: Char) -> Int {
-  spelling.chars.remaining().count(c => unicode.is_letter(c) and unicode.fold_char(c) == letter)
+  spelling.chars.remaining().count(c => unicode.is_letter(c) and caseless(c) == letter)
+}
+
+spec fn caseless(letter: Char) -> Char {
+  opaque
+  unicode.fold_char(unicode.lower_char(letter))
 }
 
 pub fn Word.new(spelling: Str, spot: Spot) -> Word {
   proved require layout.has_letter(spelling)
+
+  prove letters_of(spelling)
+    == spelling.chars.remaining().filter(c => unicode.is_letter(c)).map(c => caseless(c))
 
   Word { spelling, name: name_of(spelling), letters: letters_of(spelling), spot }
 }
@@ -55,7 +63,7 @@ pub fn name_of(spelling: Str) -> Text {
     invariant name.bytes + plain_form(_rest) == plain_form(spelling)
 
     if unicode.is_letter(c) {
-      name.push_char(unicode.fold_char(c))
+      name.push_char(small_letter(c))
     } else {
       name.push_char(if c == '’' { '\'' } else { c })
     }
@@ -64,9 +72,15 @@ pub fn name_of(spelling: Str) -> Text {
   name
 }
 
-// Capitals taste the same as small letters.
 fn letters_of(spelling: Str) -> List<Char> {
-  spelling.char_list().filter(c => unicode.is_letter(c)).map(c => unicode.fold_char(c))
+  spelling.char_list().filter(c => unicode.is_letter(c)).map(c => small_letter(c))
+}
+
+// Capitals taste the same as small letters. Folding alone would miss İ, and lowering would miss ς.
+fn small_letter(letter: Char) -> Char {
+  claim result == caseless(letter)
+
+  unicode.fold_char(unicode.lower_char(letter))
 }
 
 pub data Plot { word: Word, is_eaten: Bool }
