@@ -43,13 +43,19 @@ test "text with no spaces is broken between words" {
   expect rows_of("a".repeat(70) + "-b") == ["a".repeat(70), "-b"]
 }
 
+test "a stray accent before a long word doesn't get a row to itself" {
+  line = "\u{301}" + "a".repeat(65)
+  expect rows_of(line) == [line]
+}
+
 test "escape codes never reach the page" {
   expect rows_of("a\u{1b}[2Jb \u{202e}c\u{7}") == ["a[2Jb c"]
 }
 
 test "a row is safe to print, and fits unless it's one long token" (text: Text, copies: u8) {
   for row in typeset(text.repeat(copies % 16)) {
-    expect row.size == 1 or row.sum(token => unicode.display_width(token.text)) <= page_width
+    expect row.count(token => unicode.display_width(token.text) > 0) == 1
+      or row.sum(token => unicode.display_width(token.text)) <= page_width
     expect row.all(token => not token.text.chars.any(c => c.is_unsafe_to_print()))
   }
 }
