@@ -138,3 +138,13 @@ test "İ is a capital like any other" {
   expect state.body.craving.sorted() == ['i', 'k']
   expect state.says("eat iki").contains("eats \"İki\"")
 }
+
+test "an invisible character doesn't hide a word from the player" {
+  var state = game_on("book\u{2060}worm 葛\u{e0100} ℹ\u{fe0f}")
+  expect state.says("eat bookworm 葛 ℹ").contains("That was the last word.")
+}
+
+test "an invisible character isn't a word to eat" {
+  var state = game_on("ox \u{3164}")
+  expect state.says("eat ox").contains("That was the last word.")
+}
