@@ -67,3 +67,25 @@ test "a capital has the name and the taste of its small letter" {
     }
   }
 }
+
+// What a player would type for a row, going by its looks.
+fn as_seen(row: Str) -> Text {
+  var seen = ""
+  for c in row.chars {
+    if unicode.char_width(c) == 0 { continue }
+    seen.push_char(if unicode.is_default_ignorable(c) { ' ' } else { c })
+  }
+
+  seen
+}
+
+test "typing a row as it looks eats all of it, whatever is hidden there" {
+  (before, after) =
+    each(("", "it's 葛"), ("i", "t's 葛"), ("it", "'s 葛"), ("it'", "s 葛"), ("it's 葛", ""))
+  copies = each(1, 2)
+  for hidden in characters_where(c => unicode.is_default_ignorable(c)) {
+    var state = game_on(before + "{hidden}".repeat(copies) + after) else panic("it has words")
+    _ = state.says("eat {as_seen(state.page.row_text(0))}")
+    expect state.body.stomach == "its葛".char_list() and state.page.words_left() == 0
+  }
+}
