@@ -15,9 +15,9 @@
 8. A worm with all of its letters grows that night, and never loses a segment. A day's fast clears any clog.
 
 ## Other rules
-- A word is a run of letters in any script, with its accents and inner apostrophes. Hyphens and digits split words and can't be eaten. Each Chinese character is a word, with any marks that follow it.
+- A word is a run of letters in any script, with its accents and inner apostrophes. Hyphens and digits split words and can't be eaten. Each Chinese character is a word, with any marks that follow it. An invisible character, such as a joiner, neither splits a word nor has to be typed.
 - Case doesn't matter, in letters or in naming a word, but accents do: é isn't e. Nor is ß ss.
-- The page is 60 columns wide. A paragraph keeps its lines if they all fit, and is otherwise filled again. A longer word sticks out. Runs of spaces or blank lines become one, and control characters and soft hyphens are dropped. A ligature such as ﬁ is set as its separate letters. A line in which a letter would merge with an emoji, as in ℹ🏽, gets zero-width spaces to keep them apart.
+- The page is 60 columns wide. A paragraph keeps its lines if they all fit, and is otherwise filled again. A longer word sticks out. Runs of spaces or blank lines become one, and control characters and soft hyphens are dropped. A ligature such as ﬁ is set as its separate letters, and a zero-width space or a Hangul filler as a plain space. A line in which a letter would merge with an emoji, as in ℹ🏽, gets zero-width spaces to keep them apart.
 - A file that can't be read or isn't UTF-8 is refused with exit code 2. In typed or pasted lines, a bad byte becomes U+FFFD. A text without words exits with 1.
 - `story` asks for a story only as the first line that isn't blank. Pasting nothing gives a story too.
 - The end of the input ends a paste, and quits the game.

@@ -30,14 +30,25 @@ pub fn typeset(text: Str) -> List<List<Token>> {
 pub fn tidy(line: Str) -> Text {
   var safe = ""
   for c in line.chars {
-    if c is 'ﬀ'..='ﬆ' | 'ﬓ'..='ﬗ' {
+    if c is '\u{ad}' | '\u{feff}' { continue }
+    if is_blank(c) {
+      safe.push(' ')
+    } else if c is 'ﬀ'..='ﬆ' | 'ﬓ'..='ﬗ' {
       safe.add(unicode.nfkc("{c}"))
-    } else if c.is_space() or not (c.is_unsafe_to_print() or c is '\u{ad}' | '\u{feff}') {
+    } else if not c.is_unsafe_to_print() {
       safe.push_char(c)
     }
   }
 
   unicode.words(safe).join(" ")
+}
+
+// A zero-width space parts words, as in Thai, so it has to show. Any other invisible character is a
+// blank if it takes a column, or could pass for a letter as Hangul's fillers do.
+fn is_blank(c: Char) -> Bool {
+  c.is_space()
+    or c == '\u{200b}'
+    or (unicode.is_default_ignorable(c) and (unicode.char_width(c) > 0 or unicode.is_letter(c)))
 }
 
 // Finds the words in a line that the player typed, just as they're found on the page.
@@ -116,9 +127,17 @@ fn stands_alone(c: Char) -> Bool { unicode.script(c) is :han }
 fn continues_word(first: Char, chars: [Char], at: Int) -> Bool {
   c = chars[at]
   if unicode.category(c) is :nonspacing_mark | :spacing_mark | :enclosing_mark { return true }
+
+  // What can't be seen, such as a joiner, never ends a word.
+  if unicode.is_default_ignorable(c) { return true }
   if stands_alone(first) { return false }
 
-  // An apostrophe or a joiner belongs to a word only if the word goes on after it.
-  next = if c is '\'' | '’' | '\u{200c}' | '\u{200d}' { chars.get(at + 1) } else { c }
+  // An apostrophe belongs to a word only if the word goes on after it.
+  next = if c is '\'' | '’' {
+    chars[at + 1..].first_where(later => not unicode.is_default_ignorable(later))
+  } else {
+    c
+  }
+
   next is some(letter) and unicode.is_letter(letter) and not stands_alone(letter)
 }

@@ -24,6 +24,10 @@ test "a Chinese character is a word by itself, even with a mark after it" {
   expect words_of("书\u{301}\u{302}'s") == ["书\u{301}\u{302}", "s"]
 }
 
+test "a break between words is never invisible" {
+  expect rows_of("ภาษา\u{200b}ไทย\u{3164}ok\n\u{200b}\nend") == ["ภาษา ไทย ok", "", "end"]
+}
+
 test "short lines are kept, and paragraphs stay apart" {
   expect rows_of("\n\n  O Rose,\r\nthou\tart  sick.\r\r \rThe worm\n\n")
     == ["O Rose,", "thou art sick.", "", "The worm"]

@@ -22,11 +22,14 @@ pub type Word {
   claim @letters.size > 0
   claim @name == plain_form(@spelling)
 
-// Two spellings name the same word if they differ only in case, or in the shape of an apostrophe.
+// Two spellings name the same word if they differ only in case, in the shape of an apostrophe, or
+// in characters that can't be seen.
 pub spec fn plain_form(spelling: Str) -> [u8] {
   spelling.chars.remaining().flat_map(c => {
     if unicode.is_letter(c) {
       "{caseless(c)}".bytes
+    } else if unicode.is_default_ignorable(c) {
+      []
     } else if c == '’' {
       "'".bytes
     } else {
@@ -64,7 +67,7 @@ pub fn name_of(spelling: Str) -> Text {
 
     if unicode.is_letter(c) {
       name.push_char(small_letter(c))
-    } else {
+    } else if not unicode.is_default_ignorable(c) {
       name.push_char(if c == '’' { '\'' } else { c })
     }
   }
