@@ -77,3 +77,13 @@ test "a player who asks for a story, or pastes nothing, gets one" with scenarios
 test "pasted text without words is reported" with scenarios {
   with_tool(() => { expect run_command("", input: "42\n.\n").exit_code == 1 })
 }
+
+// Linux's terminals pass on the first 4,095 bytes of a line, and drop the rest.
+test "the player is told when a terminal may have cut a pasted line" with scenarios {
+  with_tool(() => {
+    process = start_command("", has_terminal: true)
+    process.type_text("word ".repeat(819) + "\n.\nquit\n")
+    expect process.wait_for_exit(1s) == 0
+    expect process.stdout().contains("may have cut")
+  })
+}
