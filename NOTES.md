@@ -20,6 +20,7 @@
 - The page is 60 columns wide. A paragraph keeps its lines if they all fit, and is otherwise filled again. A longer word sticks out. Runs of spaces or blank lines become one, and control characters and soft hyphens are dropped. A ligature such as ﬁ is set as its separate letters, and a zero-width space or a Hangul filler as a plain space. A line in which a letter would merge with an emoji, as in ℹ🏽, gets zero-width spaces to keep them apart.
 - A file that can't be read or isn't UTF-8 is refused with exit code 2. In typed or pasted lines, a bad byte becomes U+FFFD. A text without words exits with 1.
 - `story` asks for a story only as the first line that isn't blank. Pasting nothing gives a story too.
+- A terminal drops whatever a pasted line has past 4,095 bytes. If a line comes from one at that length, the game goes on, but says that it may have been cut and suggests naming a file.
 - The end of the input ends a paste, and quits the game.
 - Of two copies of a word that are equally near, the worm takes the one that's read first. `eat` with several words stops at the first that's refused, and never moves toward a word that's out of reach.
 - A craving has 3 different letters, and one more for every 3 segments, up to 6. It's drawn from the stomach and from words at most 4 steps beyond the nearest one, and is shorter if those have too few letters. It stays until it's met, and one of each of its letters is kept in the stomach.

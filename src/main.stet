@@ -4,6 +4,7 @@
 import cli
 import io
 import random
+import unix
 import ./game { Game }
 import ./play
 import ./story
@@ -17,6 +18,11 @@ data Options {
 Options is cli.Cli { file as "FILE" }
 
 type NoWords {}
+
+// Linux's terminals pass on this many bytes of a line, with its ending, and drop the rest.
+const terminal_line_bytes = 4096
+
+data Book { text: Text, may_be_cut: Bool = false }
 
 fn main() -> u8 {
   options = cli.read<Options>("bookworm") catch e { return cli.report(e) }
@@ -33,17 +39,26 @@ fn main() -> u8 {
 fn run(options: Options) {
   var rng = random.new(options.seed else Random.below(1 << 62))
   var input = io.stdin()
-  text = if options.file is some(file) {
-    io.read_text(file.path())
+  book = if options.file is some(file) {
+    Book { text: io.read_text(file.path()) }
   } else {
-    ask_for_text(edit input) else story.generate(edit rng)
+    ask_for_text(edit input) else Book { text: story.generate(edit rng) }
   }
 
-  raise(game.hatch(text, rng) else fail NoWords {}, edit input)
+  state = game.hatch(book.text, rng) else fail NoWords {}
+  show(play.opening(state))
+  if book.may_be_cut {
+    show([
+      "Your terminal may have cut the end off a very long line. To keep",
+      "the whole text, save it in a file, and run: bookworm FILE",
+    ])
+  }
+
+  raise(state, edit input)
 }
 
 // Returns none if the player would rather have a story.
-fn ask_for_text(edit input: io.Reader) -> Text? {
+fn ask_for_text(edit input: io.Reader) -> Book? {
   show([
     "THE PET BOOKWORM",
     "",
@@ -51,8 +66,11 @@ fn ask_for_text(edit input: io.Reader) -> Text? {
     "Or type story, to have one made up.",
   ])
 
-  var text = "", is_blank = true
-  while input.read_line() is some(bytes) {
+  var text = "", is_blank = true, has_full_line = false
+  loop {
+    start = input.position()
+    bytes = input.read_line() else break
+    if input.position() - start >= terminal_line_bytes { has_full_line = true }
     line = bytes.utf8_lossy()
     if line.trim() == "." { break }
     if is_blank and line.trim().equals_no_case_ascii("story") { return none }
@@ -60,11 +78,11 @@ fn ask_for_text(edit input: io.Reader) -> Text? {
     text.add("{line}\n")
   }
 
-  if is_blank { none } else { text }
+  if is_blank { return none }
+  Book { text, may_be_cut: has_full_line and Terminal.is_terminal(:input) }
 }
 
 fn raise(take state: Game, edit input: io.Reader) {
-  show(play.opening(state))
   while input.read_line() is some(line) {
     reply = play.answer(edit state, line.utf8_lossy())
     show(reply.lines)

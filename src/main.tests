@@ -87,3 +87,10 @@ test "the player is told when a terminal may have cut a pasted line" with scenar
     expect process.stdout().contains("may have cut")
   })
 }
+
+test "a pipe cuts no line, so it gets no warning" with scenarios {
+  with_tool(() => {
+    shown = run_command("", input: "word ".repeat(1200) + "\n.\n").stdout
+    expect shown.contains("1,200 of 1,200 words") and not shown.contains("may have cut")
+  })
+}
