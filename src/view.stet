@@ -39,6 +39,7 @@ pub fn day(state: Game) -> List<Text> {
 
 pub fn whole_page(state: Game) -> List<Text> {
   claim shows_rows(result, state, 0, state.page.rows.size)
+  claim shows_worm(result, state, 0, state.page.rows.size)
 
   rows(state, 0, state.page.rows.size)
 }
@@ -67,16 +68,21 @@ spec fn shows_rows(lines: [Text], state: Game, top: Int, bottom: Int) -> Bool {
     }
 }
 
+// The worm's head is under its own row, at its own column.
+spec fn shows_worm(lines: [Text], state: Game, top: Int, bottom: Int) -> Bool {
+  if top <= state.spot.row < bottom and state.spot.column >= -2 {
+    line = lines[state.spot.row - top + 1]
+    line.size == 6 + state.spot.column + 1 and line[line.size - 1] == '@'
+  } else {
+    true
+  }
+}
+
 // The worm tunnels between the lines, so that it never hides a word or a hole.
 fn rows(state: Game, top: Int, bottom: Int) -> List<Text> {
   proved require top <= bottom
   claim shows_rows(result, state, top, bottom)
-
-  // Its head is under its own row, at its own column.
-  claim if top <= state.spot.row < bottom and state.spot.column >= -2 {
-    spec line = result[state.spot.row - top + 1]
-    line.size == 6 + state.spot.column + 1 and line[line.size - 1] == '@'
-  }
+  claim shows_worm(result, state, top, bottom)
 
   var lines = List<Text>()
   for row in top..bottom {
