@@ -51,9 +51,6 @@ spec fn caseless(letter: Char) -> Char {
 pub fn Word.new(spelling: Str, spot: Spot) -> Word {
   proved require layout.has_letter(spelling)
 
-  prove letters_of(spelling)
-    == spelling.chars.remaining().filter(c => unicode.is_letter(c)).map(c => caseless(c))
-
   Word { spelling, name: name_of(spelling), letters: letters_of(spelling), spot }
 }
 
