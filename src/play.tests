@@ -148,3 +148,52 @@ test "an invisible character isn't a word to eat" {
   var state = game_on("ox \u{3164}")
   expect state.says("eat ox").contains("That was the last word.")
 }
+
+const tale_with_directions = """
+  The cat woke up.
+  It saw a red hen.
+  A dog ran by.
+  The sun went down.
+  So did we.
+  """
+
+test "go takes a direction, whether or not that's a word on the page" {
+  var state = game_on(tale_with_directions)
+  for (line, steps, row, column) in [
+    ("down 2", "2 steps", 2, -2),
+    ("go down 1", "1 step", 3, -2),
+    ("GO Up", "1 step", 2, -2),
+    ("g right 2", "2 steps", 2, 10),
+    ("go left 2", "1 step", 2, 4),
+  ] {
+    expect state.says(line).starts_with("The worm tunnels {steps}.\n")
+    expect state.spot == Spot { row, column }
+  }
+
+  expect state.steps_left == 0
+}
+
+test "a go that can't be followed costs nothing" {
+  var state = game_on(tale_with_directions)
+  expect state.says("go up") == "The worm bumps into the edge of the page."
+  for line in ["go down 0", "go down two"] {
+    expect state.says(line) == "How far? Give a few steps, as in: down 3"
+  }
+
+  for line in ["go 2 down", "go cat 3"] {
+    expect state.says(line)
+      == "Go where? Name one word on the page, or say up, down, left or right."
+  }
+
+  expect view.day(state) == view.day(game_on(tale_with_directions))
+}
+
+test "a direction is a word in quotes, or after eat" {
+  var state = game_on(tale_with_directions)
+  expect state.says("go \"down\"").starts_with("The worm tunnels 6 steps.\n")
+  expect state.spot == Spot { row: 3, column: 13 }
+  _ = state.says("sleep")
+  expect state.says("eat up").starts_with("The worm tunnels 3 steps and eats \"up\".\n")
+  expect state.says("go hen.").starts_with("The worm tunnels 1 step.\n")
+  expect state.spot == Spot { row: 1, column: 13 }
+}
