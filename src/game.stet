@@ -104,6 +104,21 @@ pub spec fn distance(from: Spot, to: Spot) -> Int {
   rows + (columns + 5) / 6
 }
 
+// The second spot is straight that way from the first, and at most this many steps from it.
+pub spec fn is_along(from: Spot, to: Spot, direction: Direction, steps: Int) -> Bool {
+  distance(from, to) <= steps and match direction {
+    :up => to.column == from.column and to.row <= from.row
+    :down => to.column == from.column and to.row >= from.row
+    :left => to.row == from.row and to.column <= from.column
+    :right => to.row == from.row and to.column >= from.column
+  }
+}
+
+// The worm is on the page or in its margin.
+pub spec fn Game.is_on_page(self) -> Bool {
+  0 <= @spot.row < @page.rows.size and -2 <= @spot.column < 60
+}
+
 // No walk is shorter than the distance, if a step is one row or up to six columns.
 pub proof fn no_shortcut(from: Spot, next: Spot, goal: Spot) {
   require (next.column == from.column and -1 <= next.row - from.row <= 1)

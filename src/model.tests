@@ -10,6 +10,7 @@ table Food | text: Str          | is_treat: Bool {
   tiny     | "tiny"             | true
   to       | "to"               | false
   long     | "tintinnabulation" | false
+  down     | "down"             | false
 }
 
 table Way | rows: Int | columns: Int {
@@ -19,7 +20,7 @@ table Way | rows: Int | columns: Int {
   right   | 0         | 6
 }
 
-type Order = eat(Food, Food) | go(Food) | move(Way, Count) | sleep | idle
+type Order = eat(Food, Food) | go(Food) | move(Way, Count) | go_along(Way, Count) | sleep | idle
 type Count = Int where 1 <= it <= 10
 type Line = List<Food> where 1 <= it.size <= 3  // Three always fit on a row.
 
@@ -174,11 +175,11 @@ fn obey(edit state: Game, edit model: Model, order: Order) {
       }
     }
     :go(food) => {
-      _ = state.says("go {food.text}")
+      _ = state.says(if food is :down { `go "down"` } else { "go {food.text}" })
       if model.nearest(food) is some(word) { model.walk(word.row, word.column) }
     }
-    :move(way, count) => {
-      _ = state.says("{way.name} {count}")
+    :move(way, count) | :go_along(way, count) => {
+      _ = state.says("{if order is :go_along(_, _) { "go " } else { "" }}{way.name} {count}")
       model.walk(
         (model.row + way.rows * count).clamp(0, model.height - 1),
         (model.column + way.columns * count).clamp(-2, 59),
@@ -188,8 +189,9 @@ fn obey(edit state: Game, edit model: Model, order: Order) {
       _ = state.says("sleep")
       model.sleep(state.body.craving)
     }
-    :idle => for line in ["sniff", "worm", "help", "dance", "eat owl", "go owl", "up 0"] {
-      _ = state.says(line)
+    :idle => {
+      for line in ["sniff", "worm", "help", "dance", "eat owl"] { _ = state.says(line) }
+      for line in ["go owl", "up 0", "go down 0", "go 2 down", "go a 3"] { _ = state.says(line) }
     }
   }
 }

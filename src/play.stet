@@ -19,6 +19,12 @@ pub fn answer(edit state: Game, line: Str) -> Reply {
   claim tastes.lasts(old state.tastes, state.tastes)
   claim game.keeps_to_budget(old state, state)
 
+  // An order to go in a direction moves the worm only that way, and no further than it said.
+  spec order = some(commands.parse(line)) catch _ { none }
+  claim if order is some(:move(direction, steps)) and (old state).is_on_page() {
+    game.is_along(old state.spot, state.spot, direction, steps)
+  }
+
   command = commands.parse(line) catch mistake { return Reply { lines: [mistake.advice] } }
   lines = match command {
     :eat(words) => feed(edit state, words)

@@ -197,3 +197,43 @@ test "a direction is a word in quotes, or after eat" {
   expect state.says("go hen.").starts_with("The worm tunnels 1 step.\n")
   expect state.spot == Spot { row: 1, column: 13 }
 }
+
+// What a player might type after go, between spaces.
+table Thing  | text: Str | is_direction: Bool {
+  up         | "up"      | true
+  down       | "Down"    | true
+  left       | "LEFT"    | true
+  right      | "rIGht"   | true
+  quoted     | `"down"`  | false
+  with_comma | "up,"     | false
+  with_count | "left2"   | false
+  word       | "upright" | false
+  go         | "go"      | false
+  count      | "2"       | false
+  bad_count  | "-1"      | false
+  mark       | "!"       | false
+}
+
+test "go means a direction or one word, and nothing else moves the worm" {
+  var start = game_on("left right\n1\n1\n1\nupright down go up")
+  for line in ["down 2", "right 2"] { _ = start.says(line) }
+  (verb, space, ending) = (each("go", "G"), each(" ", "\t\u{a0}"), each("", " 1"))
+  for first in Thing.all {
+    for second in Thing.all.map(thing => thing.text) + [""] {
+      rest = "{first.text}{space}{second}{ending}"
+      var state = copy start, twin = copy start
+      expected = if first.is_direction {
+        twin.says(rest)
+      } else if second.is_empty()
+          and ending.is_empty()
+          and first is not :count | :bad_count | :mark {
+        go_to(edit twin, first.text.trim_chars(ascii_set(`",2`))).join("\n")
+      } else {
+        "Go where? Name one word on the page, or say up, down, left or right."
+      }
+
+      expect state.says("{verb}{space}{rest}") == expected
+      expect view.day(state) == view.day(twin)
+    }
+  }
+}
