@@ -3,7 +3,6 @@
 ## Open questions
 - What is a word's "length" where characters differ in width? It's taken as columns on the screen, so that nothing on the page shifts. A Chinese character leaves two hole marks, and a combining accent leaves none.
 - Should a worm outlast its sitting? SPEC.md doesn't speak of saving, so nothing is saved.
-- Should `go up 3` mean `up 3`? Today `eat` and `go` ignore digits and punctuation, so it spends steps heading for the word "up", wherever that is.
 - Should Ctrl-D at a terminal end just the paste? Today it ends the game too, as soon as the worm has hatched.
 - Should a paste end some other way? Today a lone dot in the text ends it, and so does a first line of "Story". The rest of the text is then read as commands.
 - Should a ░ that's already in the text be changed? Today it stays, and looks like a hole. That does let a player paste an old `page` and carry on with a new worm.
@@ -18,6 +17,7 @@
 6. Once a taste has formed, it lasts.
 7. My worm eats the word that I named, and refuses only when that word is missing or too far, or it's clogged or full.
 8. A worm with all of its letters grows that night, and never loses a segment. A day's fast clears any clog.
+9. An order to go in a direction moves my worm only that way, and no further than I said.
 
 ## Other rules
 - A word is a run of letters in any script, with its accents and inner apostrophes. Hyphens and digits split words and can't be eaten. Each Chinese character is a word, with any marks that follow it. An invisible character, such as a joiner, neither splits a word nor has to be typed.
@@ -28,6 +28,7 @@
 - A terminal drops whatever a pasted line has past 4,095 bytes. If a line comes from one at that length, the game goes on, but says that it may have been cut and suggests naming a file.
 - The end of the input ends a paste, and quits the game.
 - Of two copies of a word that are equally near, the worm takes the one that's read first. `eat` with several words stops at the first that's refused, and never moves toward a word that's out of reach.
+- After `go`, a direction in any case means just what it would alone. With anything attached, as in `go down.`, it's a word. Any other `go` that's followed by more than one thing, parted by spaces, is refused. `eat` takes only words, and ignores digits and punctuation, so `eat up` eats "up".
 - A craving has 3 different letters, and one more for every 3 segments, up to 6. It's drawn from the stomach and from words at most 4 steps beyond the nearest one, and is shorter if those have too few letters. It stays until it's met, and one of each of its letters is kept in the stomach.
 - The worm grows at most one segment a night, and never dies.
 - Cheer runs from 0 to 10 and starts at 5. A treat adds 2, a loved word 1 and a new segment 1. A loathed word or a clog takes 2, and a day's fast 3. Each night first brings it halfway back to 5.

@@ -26,6 +26,7 @@ pub const help: List<Text> = [
   "eat WORD...   tunnel to the nearest copy of each word, and eat it",
   "go WORD       tunnel toward a word, as far as today's steps allow",
   "down [STEPS]  tunnel that way, and likewise up, left and right",
+  `go "down"     head for that word, since go down just means down`,
   "sniff         find words with the letters it still needs",
   "sleep         end the day",
   "look          see today's view again",
@@ -55,15 +56,23 @@ pub fn parse(line: Str) -> Command {
       if words.is_empty() { fail Mistake.eat_what }
       :eat(words)
     }
-    "go" | "g" => {
-      [word] = layout.words_in(rest) else fail Mistake.go_where
-      :go(word)
-    }
+    "go" | "g" => parse_go(rest)
     else => {
       if not rest.is_empty() { fail Mistake.unknown }
       plain_command(verb) else fail Mistake.unknown
     }
   }
+}
+
+fn parse_go(typed: Str) -> Command {
+  (first, rest) = typed.cut(' ')
+  if Direction.from_name(first.lower_ascii()) is some(direction) {
+    return :move(direction, step_count(rest else ""))
+  }
+
+  if rest is not none { fail Mistake.go_where }
+  [word] = layout.words_in(first) else fail Mistake.go_where
+  :go(word)
 }
 
 fn step_count(typed: Str) -> Size {

@@ -88,7 +88,7 @@ fn Game.graze_to_the_end(edit self) {
     for _ in 0..3 {
       at = game.nearest_where(@page, @spot, _ => true) else break
       word = copy @page.plots[at].word.spelling
-      _ = @says("go {word}")
+      _ = @says("go \"{word}\"")
       _ = @says("eat {word}")
     }
 
@@ -190,7 +190,8 @@ test "a go that can't be followed costs nothing" {
 
 test "a direction is a word in quotes, or after eat" {
   var state = game_on(tale_with_directions)
-  expect state.says("go \"down\"").starts_with("The worm tunnels 6 steps.\n")
+  expect state.says("help").contains(`go "down"`)
+  expect state.says(`go "down"`).starts_with("The worm tunnels 6 steps.\n")
   expect state.spot == Spot { row: 3, column: 13 }
   _ = state.says("sleep")
   expect state.says("eat up").starts_with("The worm tunnels 3 steps and eats \"up\".\n")
