@@ -3,7 +3,6 @@
 ## Open questions
 - What is a word's "length" where characters differ in width? It's taken as columns on the screen, so that nothing on the page shifts. A Chinese character leaves two hole marks, and a combining accent leaves none.
 - Should a worm outlast its sitting? SPEC.md doesn't speak of saving, so nothing is saved.
-- Should Ctrl-D at a terminal end just the paste? Today it ends the game too, as soon as the worm has hatched.
 - Should a paste end some other way? Today a lone dot in the text ends it, and so does a first line of "Story". The rest of the text is then read as commands.
 - Should a ░ that's already in the text be changed? Today it stays, and looks like a hole. That does let a player paste an old `page` and carry on with a new worm.
 - How far should other languages' own rules go? Today I is the capital of i, so `eat ırmak` misses the Turkish Irmak. The apostrophe ʼ (U+02BC) is a letter, as Unicode has it. Thai without spaces has words as long as its phrases. A mark that can't be joined to its letter, such as a Hindi vowel sign, has to be typed but isn't food.
@@ -26,7 +25,7 @@
 - A file that can't be read or isn't UTF-8 is refused with exit code 2. In typed or pasted lines, a bad byte becomes U+FFFD. A text without words exits with 1.
 - `story` asks for a story only as the first line that isn't blank. Pasting nothing gives a story too.
 - A terminal drops whatever a pasted line has past 4,095 bytes. If a line comes from one at that length, the game goes on, but says that it may have been cut and suggests naming a file.
-- The end of the input ends a paste, and quits the game.
+- From a pipe or a file, the end of the input ends a paste, and quits the game. If its terminal goes away, the game ends.
 - Of two copies of a word that are equally near, the worm takes the one that's read first. `eat` with several words stops at the first that's refused, and never moves toward a word that's out of reach.
 - After `go`, a direction in any case means just what it would alone. With anything attached, as in `go down.`, it's a word. Any other `go` that's followed by more than one thing, parted by spaces, is refused. `eat` takes only words, and ignores digits and punctuation, so `eat up` eats "up".
 - A craving has 3 different letters, and one more for every 3 segments, up to 6. It's drawn from the stomach and from words at most 4 steps beyond the nearest one, and is shorter if those have too few letters. It stays until it's met, and one of each of its letters is kept in the stomach.

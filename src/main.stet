@@ -54,6 +54,9 @@ fn run(options: Options) {
     ])
   }
 
+  // A terminal can be read after Ctrl-D, but a Reader that has met the end reads no more. One that
+  // still holds bytes hasn't met it, and is kept so that they aren't lost.
+  if Terminal.is_terminal(:input) and input.buffered().is_empty() { input = io.stdin() }
   raise(state, edit input)
 }
 
