@@ -94,3 +94,26 @@ test "a pipe cuts no line, so it gets no warning" with scenarios {
     expect shown.contains("1,200 of 1,200 words") and not shown.contains("may have cut")
   })
 }
+
+test "a heading of Story is text" with scenarios {
+  with_tool(() => {
+    input = "Story\n\nOnce there was a cat who could not\nsleep\n.\neat story\nquit\n"
+    shown = run_command("--seed 1", input: input).stdout
+    expect shown.contains(
+      "\n      Story\n   ~@\n\n      Once there was a cat who could not\n      sleep\n\nWorm"
+    )
+    expect shown.contains("The worm tunnels 1 step and eats \"Story\".")
+    expect shown.contains("You close the book softly on day 1,")
+  })
+}
+
+test "an indented dot is text" with scenarios {
+  with_tool(() => {
+    input = "She waited\n   .\nand then said\nquit\n.  \r\neat quit\nquit\n"
+    shown = run_command("--seed 1", input: input).stdout
+    expect shown.contains(
+      "\n      She waited\n   ~@\n      .\n      and then said\n      quit\n\nWorm"
+    )
+    expect shown.contains("The worm tunnels 4 steps and eats \"quit\".")
+  })
+}
