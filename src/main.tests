@@ -117,3 +117,59 @@ test "an indented dot is text" with scenarios {
     expect shown.contains("The worm tunnels 4 steps and eats \"quit\".")
   })
 }
+
+// Lines that end a paste, lines that look as if they might, and lines that would be commands.
+table Pasted     | text: Str    | role: Role {
+  empty          | ""           | :blank
+  blanks         | " \t\u{a0}"  | :blank
+  dot            | "."          | :dot
+  dot_and_blanks | ". \t\u{a0}" | :dot
+  story          | "story"      | :story
+  spaced_story   | " story "    | :story
+  heading        | "Story"      | :text
+  capitals       | "STORY"      | :text
+  sentence       | "story."     | :text
+  indented_dot   | " . "        | :text
+  tabbed_dot     | "\t."        | :text
+  wide_dot       | "\u{3000}."  | :text
+  dots           | ".."         | :text
+  dot_and_word   | ". so"       | :text
+  sleep          | "sleep"      | :text
+  quit           | "quit"       | :text
+}
+
+type Role = blank | dot | story | text
+
+fn from_hatching(ended: CommandResult) -> CommandResult {
+  CommandResult { ..ended, stdout: ended.stdout.cut_text("has hatched").1 else "" }
+}
+
+// The game has to be the one that comes of naming the text as a file, and typing only the rest.
+fn expect_same_as_file(lines: [Pasted], ending: Str) {
+  typed = lines.map(line => line.text + ending)
+  first = lines.find_where(line => line.role is not :blank) else lines.size
+  is_story = first == lines.size or lines[first].role is :story | :dot
+  end = if is_story { first } else { lines.find_where(line => line.role is :dot) else lines.size }
+  orders = typed[min(end + 1, typed.size)..].join("")
+  scenarios.write_file("tale", typed[..end].join(""))
+  expected = if is_story {
+    run_command("--seed 1", input: "story\n{orders}")
+  } else {
+    run_command("tale --seed 1", input: orders)
+  }
+
+  expect from_hatching(run_command("--seed 1", input: typed.join(""))) == from_hatching(expected)
+}
+
+test "all that's pasted is text, and only what follows is commands" (
+  lines: List<Pasted>,
+  has_cr: Bool,
+) with scenarios {
+  with_tool(() => expect_same_as_file(lines, if has_cr { "\r\n" } else { "\n" }))
+}
+
+test "each kind of line has its meaning, at the start of a paste and inside one" with scenarios {
+  with_tool(
+    () => expect_same_as_file([each(Pasted.blanks, :sleep), each(Pasted.all), :sleep], "\n")
+  )
+}
