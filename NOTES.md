@@ -3,7 +3,6 @@
 ## Open questions
 - What is a word's "length" where characters differ in width? It's taken as columns on the screen, so that nothing on the page shifts. A Chinese character leaves two hole marks, and a combining accent leaves none.
 - Should a worm outlast its sitting? SPEC.md doesn't speak of saving, so nothing is saved.
-- Should a paste end some other way? Today a lone dot in the text ends it, and so does a first line of "Story". The rest of the text is then read as commands.
 - Should a ░ that's already in the text be changed? Today it stays, and looks like a hole. That does let a player paste an old `page` and carry on with a new worm.
 - How far should other languages' own rules go? Today I is the capital of i, so `eat ırmak` misses the Turkish Irmak. The apostrophe ʼ (U+02BC) is a letter, as Unicode has it. Thai without spaces has words as long as its phrases. A mark that can't be joined to its letter, such as a Hindi vowel sign, has to be typed but isn't food.
 
@@ -17,13 +16,14 @@
 7. My worm eats the word that I named, and refuses only when that word is missing or too far, or it's clogged or full.
 8. A worm with all of its letters grows that night, and never loses a segment. A day's fast clears any clog.
 9. An order to go in a direction moves my worm only that way, and no further than I said.
+10. Every word that I paste before the paste ends is on the page, or I'm warned, and none is taken for a command.
 
 ## Other rules
 - A word is a run of letters in any script, with its accents and inner apostrophes. Hyphens and digits split words and can't be eaten. Each Chinese character is a word, with any marks that follow it. An invisible character, such as a joiner, neither splits a word nor has to be typed.
 - Case doesn't matter, in letters or in naming a word, but accents do: é isn't e. Likewise, ß isn't ss.
 - The page is 60 columns wide. A paragraph keeps its lines if they all fit, and is otherwise filled again. A longer word sticks out. Runs of spaces or blank lines become one, and control characters and soft hyphens are dropped. A ligature such as ﬁ is set as its separate letters, and a zero-width space or a Hangul filler as a plain space. A line in which a letter would merge with an emoji, as in ℹ🏽, gets zero-width spaces to keep them apart.
 - A file that can't be read or isn't UTF-8 is refused with exit code 2. In typed or pasted lines, a bad byte becomes U+FFFD. A text without words exits with 1.
-- `story` asks for a story only as the first line that isn't blank. Pasting nothing gives a story too.
+- `story` may have spaces or tabs around it, and the blanks after a paste's last dot may be any of Unicode's. Pasting nothing gives a story too.
 - A terminal drops whatever a pasted line has past 4,095 bytes. If a line comes from one at that length, the game goes on, but says that it may have been cut and suggests naming a file.
 - From a pipe or a file, the end of the input ends a paste, and quits the game. If its terminal goes away, the game ends.
 - Of two copies of a word that are equally near, the worm takes the one that's read first. `eat` with several words stops at the first that's refused, and never moves toward a word that's out of reach.

@@ -75,8 +75,8 @@ fn ask_for_text(edit input: io.Reader) -> Book? {
     bytes = input.read_line() else break
     if input.position() - start >= terminal_line_bytes { has_full_line = true }
     line = bytes.utf8_lossy()
-    if line.trim() == "." { break }
-    if is_blank and line.trim().equals_no_case_ascii("story") { return none }
+    if line.strip_prefix(".") is some(rest) and rest.is_blank() { break }
+    if is_blank and line.trim() == "story" { return none }
     is_blank = is_blank and line.is_blank()
     text.add("{line}\n")
   }

@@ -60,14 +60,14 @@ test "the end of the input closes the book" with scenarios {
 
 test "pasted text runs up to a dot, and its lines aren't commands" with scenarios {
   with_tool(() => {
-    shown = run_command("", input: "\nquit\r\nstory\n\nsleep.\n . \neat story\npage\n").stdout
+    shown = run_command("", input: "\nquit\r\nstory\n\nsleep.\n. \neat story\npage\n").stdout
     expect shown.contains("\n      quit\n      ░░░░░\n     ~@\n\n      sleep.\n")
   })
 }
 
 test "a player who asks for a story, or pastes nothing, gets one" with scenarios {
   with_tool(() => {
-    asked = run_command("--seed 1", input: "Story\n")
+    asked = run_command("--seed 1", input: "story\n")
     expect asked.exit_code == 0 and asked.stdout.contains("A bookworm has hatched")
     expect run_command("--seed 1", input: each("\nstory\n", ".\n", "")) == asked
     expect run_command("--seed 2", input: "story\n") != asked
