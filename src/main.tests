@@ -88,6 +88,15 @@ test "the player is told when a terminal may have cut a pasted line" with scenar
   })
 }
 
+test "the player is told of a cut line that had no Enter, or has no words left" with scenarios {
+  with_tool(() => {
+    process = start_command("", has_terminal: true)
+    process.type_text(each("word ".repeat(819), " ".repeat(4095) + "\n", "1".repeat(4095) + "\n"))
+    process.close_input()
+    expect becomes_true(1s, () => process.stdout().contains("may have cut"))
+  })
+}
+
 test "a pipe cuts no line, so it gets no warning" with scenarios {
   with_tool(() => {
     shown = run_command("", input: "word ".repeat(1200) + "\n.\n").stdout
