@@ -24,7 +24,7 @@
 - The page is 60 columns wide. A paragraph keeps its lines if they all fit, and is otherwise filled again. A longer word sticks out. Runs of spaces or blank lines become one, and control characters and soft hyphens are dropped. A ligature such as ﬁ is set as its separate letters, and a zero-width space or a Hangul filler as a plain space. A line in which a letter would merge with an emoji, as in ℹ🏽, gets zero-width spaces to keep them apart.
 - A file that can't be read or isn't UTF-8 is refused with exit code 2. In typed or pasted lines, a bad byte becomes U+FFFD. A text without words exits with 1.
 - `story` may have spaces or tabs around it, and the blanks after a paste's last dot may be any of Unicode's. Pasting nothing gives a story too.
-- A terminal drops whatever a pasted line has past 4,095 bytes. If a line comes from one at that length, the game goes on, but says that it may have been cut and suggests naming a file.
+- A terminal drops whatever a pasted line has past 4,095 bytes. If a line comes from one at that length, with or without Enter, the game says that it may have been cut and suggests naming a file. It goes on with what came.
 - From a pipe or a file, the end of the input ends a paste, and quits the game. If its terminal goes away, the game ends.
 - Of two copies of a word that are equally near, the worm takes the one that's read first. `eat` with several words stops at the first that's refused, and never moves toward a word that's out of reach.
 - After `go`, a direction in any case means just what it would alone. With anything attached, as in `go down.`, it's a word. Any other `go` that's followed by more than one thing, parted by spaces, is refused. `eat` takes only words, and ignores digits and punctuation, so `eat up` eats "up".

@@ -19,10 +19,11 @@ Options is cli.Cli { file as "FILE" }
 
 type NoWords {}
 
-// Linux's terminals pass on this many bytes of a line, with its ending, and drop the rest.
-const terminal_line_bytes = 4096
+// Linux's terminals pass on this many bytes of a line, before its ending, and drop the rest.
+const terminal_line_bytes = 4095
 
-data Book { text: Text, may_be_cut: Bool = false }
+// The text is none if the player would rather have a story.
+data Book { text: Text?, may_be_cut: Bool = false }
 
 fn main() -> u8 {
   options = cli.read<Options>("bookworm") catch e { return cli.report(e) }
@@ -42,11 +43,12 @@ fn run(options: Options) {
   book = if options.file is some(file) {
     Book { text: io.read_text(file.path()) }
   } else {
-    ask_for_text(edit input) else Book { text: story.generate(edit rng) }
+    ask_for_text(edit input)
   }
 
-  state = game.hatch(book.text, rng) else fail NoWords {}
-  show(play.opening(state))
+  text = take book.text else story.generate(edit rng)
+  hatched = game.hatch(text, rng)
+  if hatched is some(state) { show(play.opening(state)) }
   if book.may_be_cut {
     show([
       "Your terminal may have cut the end off a very long line. To keep",
@@ -57,11 +59,10 @@ fn run(options: Options) {
   // A terminal can be read after Ctrl-D, but a Reader that has met the end reads no more. One that
   // still holds bytes hasn't met it, and is kept so that they aren't lost.
   if Terminal.is_terminal(:input) and input.buffered().is_empty() { input = io.stdin() }
-  raise(state, edit input)
+  raise(hatched else fail NoWords {}, edit input)
 }
 
-// Returns none if the player would rather have a story.
-fn ask_for_text(edit input: io.Reader) -> Book? {
+fn ask_for_text(edit input: io.Reader) -> Book {
   show([
     "THE PET BOOKWORM",
     "",
@@ -69,20 +70,21 @@ fn ask_for_text(edit input: io.Reader) -> Book? {
     "Or type story, to have one made up.",
   ])
 
-  var text = "", is_blank = true, has_full_line = false
-  loop {
-    start = input.position()
-    bytes = input.read_line() else break
-    if input.position() - start >= terminal_line_bytes { has_full_line = true }
-    line = bytes.utf8_lossy()
+  is_terminal = Terminal.is_terminal(:input)
+  var text = "", is_blank = true, may_be_cut = false
+
+  // read_line would hide a byte-order mark and a CR, which count toward the terminal's limit.
+  while input.read_until('\n') is some(bytes) {
+    if is_terminal and bytes.size >= terminal_line_bytes { may_be_cut = true }
+    typed = bytes.utf8_lossy()
+    line = typed.trim_prefix(if text.is_empty() { "\u{feff}" } else { "" }).trim_suffix("\r")
     if line.strip_prefix(".") is some(rest) and rest.is_blank() { break }
-    if is_blank and line.trim() == "story" { return none }
+    if is_blank and line.trim() == "story" { break }
     is_blank = is_blank and line.is_blank()
     text.add("{line}\n")
   }
 
-  if is_blank { return none }
-  Book { text, may_be_cut: has_full_line and Terminal.is_terminal(:input) }
+  Book { text: if is_blank { none } else { text }, may_be_cut }
 }
 
 fn raise(take state: Game, edit input: io.Reader) {

@@ -69,7 +69,8 @@ test "a player who asks for a story, or pastes nothing, gets one" with scenarios
   with_tool(() => {
     asked = run_command("--seed 1", input: "story\n")
     expect asked.exit_code == 0 and asked.stdout.contains("A bookworm has hatched")
-    expect run_command("--seed 1", input: each("\nstory\n", ".\n", "")) == asked
+    expect run_command("--seed 1", input: each("\nstory\n", "\u{feff}story\r\n", ".\n", ""))
+      == asked
     expect run_command("--seed 2", input: "story\n") != asked
   })
 }
