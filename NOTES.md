@@ -1,10 +1,7 @@
 # Notes
 
 ## Open questions
-- What is a word's "length" where characters differ in width? It's taken as columns on the screen, so that nothing on the page shifts. A Chinese character leaves two hole marks, and a combining accent leaves none.
-- Should a worm outlast its sitting? SPEC.md doesn't speak of saving, so nothing is saved.
-- Should a ░ that's already in the text be changed? Today it stays, and looks like a hole. That does let a player paste an old `page` and carry on with a new worm.
-- How far should other languages' own rules go? Today I is the capital of i, so `eat ırmak` misses the Turkish Irmak. The apostrophe ʼ (U+02BC) is a letter, as Unicode has it. Thai without spaces has words as long as its phrases. A mark that can't be joined to its letter, such as a Hindi vowel sign, has to be typed but isn't food.
+- Should an indented `story` be text, as an indented dot is? Only its case has been ruled on, so it still asks for a story.
 
 ## Rules that must always hold
 1. An eaten word leaves a hole of exactly the same length, and the rest of the page stays as it was.
@@ -20,7 +17,8 @@
 
 ## Other rules
 - A word is a run of letters in any script, with its accents and inner apostrophes. Hyphens and digits split words and can't be eaten. Each Chinese character is a word, with any marks that follow it. An invisible character, such as a joiner, neither splits a word nor has to be typed.
-- Case doesn't matter, in letters or in naming a word, but accents do: é isn't e. Likewise, ß isn't ss.
+- A word's length is its columns on the screen. A Chinese character leaves two hole marks, and a combining accent leaves none.
+- Case doesn't matter, in letters or in naming a word, but accents do: é isn't e. Likewise, ß isn't ss. The apostrophe ʼ (U+02BC) is a letter, as Unicode has it. A mark that can't be joined to its letter, such as a Hindi vowel sign, has to be typed but isn't food.
 - The page is 60 columns wide. A paragraph keeps its lines if they all fit, and is otherwise filled again. A longer word sticks out. Runs of spaces or blank lines become one, and control characters and soft hyphens are dropped. A ligature such as ﬁ is set as its separate letters, and a zero-width space or a Hangul filler as a plain space. A line in which a letter would merge with an emoji, as in ℹ🏽, gets zero-width spaces to keep them apart.
 - A file that can't be read or isn't UTF-8 is refused with exit code 2. In typed or pasted lines, a bad byte becomes U+FFFD. A text without words exits with 1.
 - `story` may have spaces or tabs around it, and the blanks after a paste's last dot may be any of Unicode's. Pasting nothing gives a story too.

@@ -105,6 +105,15 @@ test "a pipe cuts no line, so it gets no warning" with scenarios {
   })
 }
 
+test "a hole mark in the text stays, and a pipe's end closes the book" with scenarios {
+  with_tool(() => {
+    ended = run_command("--seed 1", input: "The ░░░ cat.\n")
+    expect ended.exit_code == 0 and ended.stdout.contains("2 of 2 words left")
+    expect ended.stdout.contains("\n      The ░░░ cat.\n")
+    expect ended.stdout.ends_with("It ate 0 words and grew 0 segments.\n\n")
+  })
+}
+
 test "a heading of Story is text" with scenarios {
   with_tool(() => {
     input = "Story\n\nOnce there was a cat who could not\nsleep\n.\neat story\nquit\n"
