@@ -1,7 +1,8 @@
 # Notes
 
 ## Open questions
-- Should an indented `story` be text, as an indented dot is? Only its case has been ruled on, so it still asks for a story.
+- What if a worm's file is removed or renamed while its game is open? The next change writes NAME.worm again, so that the worm isn't lost. If anything else has been put in its place, that's left alone, and the save fails.
+- Should a NAME.worm that's a symbolic link be followed? It counts as a file that can't be read, so that a save never changes a file of another name.
 
 ## Rules that must always hold
 1. An eaten word leaves a hole of exactly the same length, and the rest of the page stays as it was.
@@ -14,6 +15,9 @@
 8. A worm with all of its letters grows that night, and never loses a segment. A day's fast clears any clog.
 9. An order to go in a direction moves my worm only that way, and no further than I said.
 10. Every word that I paste before the paste ends is on the page, or I'm warned, and none is taken for a command.
+11. Leaving and coming back changes nothing. The same commands get the same replies as in one sitting, future cravings and half-formed tastes included.
+12. However a game stops, even killed while saving, my kept worm comes back as I last saw it, or one whole command later.
+13. Saving never overwrites another worm or any other file, and two games never play the same worm at once.
 
 ## Other rules
 - A word is a run of letters in any script, with its accents and inner apostrophes. Hyphens and digits split words and can't be eaten. Each Chinese character is a word, with any marks that follow it. An invisible character, such as a joiner, neither splits a word nor has to be typed.
@@ -21,7 +25,7 @@
 - Case doesn't matter, in letters or in naming a word, but accents do: é isn't e. Likewise, ß isn't ss. The apostrophe ʼ (U+02BC) is a letter, as Unicode has it. A mark that can't be joined to its letter, such as a Hindi vowel sign, has to be typed but isn't food.
 - The page is 60 columns wide. A paragraph keeps its lines if they all fit, and is otherwise filled again. A longer word sticks out. Runs of spaces or blank lines become one, and control characters and soft hyphens are dropped. A ligature such as ﬁ is set as its separate letters, and a zero-width space or a Hangul filler as a plain space. A line in which a letter would merge with an emoji, as in ℹ🏽, gets zero-width spaces to keep them apart.
 - A file that can't be read or isn't UTF-8 is refused with exit code 2. In typed or pasted lines, a bad byte becomes U+FFFD. A text without words exits with 1.
-- `story` may have spaces or tabs around it, and the blanks after a paste's last dot may be any of Unicode's. Pasting nothing gives a story too.
+- `story` may be indented, or have spaces or tabs after it, and the blanks after a paste's last dot may be any of Unicode's. Pasting nothing gives a story too.
 - A terminal drops whatever a pasted line has past 4,095 bytes. If a line comes from one at that length, with or without Enter, the game says that it may have been cut and suggests naming a file. It goes on with what came.
 - From a pipe or a file, the end of the input ends a paste, and quits the game. If its terminal goes away, the game ends.
 - Of two copies of a word that are equally near, the worm takes the one that's read first. `eat` with several words stops at the first that's refused, and never moves toward a word that's out of reach.
@@ -32,3 +36,6 @@
 - A taste for a word outranks one for its first letter.
 - A day's view shows at most 19 lines of the text, the stomach's newest 30 letters and the 4 nearest treats.
 - An empty line means `look`. `e`, `g`, `s`, `z`, `?` and `q` are short for `eat`, `go`, `sniff`, `sleep`, `help` and `quit`, and `exit` quits too.
+- A command that changes nothing writes nothing, so it's answered even if saving would fail.
+- If a kept worm's reply can't be printed, the game stops there, so that the worm doesn't move on unseen.
+- `--list` exits with 2 if the folder itself can't be read.
