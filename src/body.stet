@@ -1,4 +1,5 @@
 // Where a worm's letters go: into the stomach, and from there into a segment or out as castings.
+import bytes { Bytes }
 import random
 
 // A stomach with more unused letters than this is clogged.
@@ -13,14 +14,29 @@ pub type Body {
   pub readonly craving: List<Char> = [],         // The letters of the next segment.
 }
   // A craving never repeats a letter, so one of each is enough to meet it.
-  claim every letter: Char { @craving.count_of(letter) <= 1 }
+  claim every letter in @craving { @craving.count_of(letter) <= 1 }
   claim every segment in @segments { segment.size > 0 }
+
+pub Body is Bytes
 
 pub fn Body.new() -> Body { Body {} }
 
 // How many of this letter are anywhere in the worm.
 pub spec fn Body.holds(self, letter: Char) -> Int {
   @stomach.count_of(letter) + @segments.sum(segment => segment.count_of(letter))
+}
+
+// Whether these letters are enough to make the worm, with none used twice.
+pub fn Body.is_made_from(self, letters: [Char]) -> Bool {
+  var spare = Map<Char, Int>()
+  for letter in letters { spare.increment(letter) }
+  for letter in @stomach + @segments.flat_map(segment => segment) {
+    edit count = spare.get_or_insert(letter, 0)
+    if count == 0 { return false }
+    count -= 1
+  }
+
+  true
 }
 
 pub fn Body.missing(self) -> List<Char> { @craving.filter(letter => not @stomach.has(letter)) }

@@ -157,6 +157,68 @@ pub fn hatch(text: Str, take rng: random.Rng) -> Game? {
   }
 }
 
+// All of a game but its text, which never changes.
+pub data Progress {
+  is_eaten: List<Bool>,  // For each word, in reading order.
+  body: Body,
+  tastes: Tastes,
+  spot: Spot,
+  day: Int,
+  steps_left: Size,
+  bites_left: Size,
+  cheer: Cheer,
+  rng: random.Rng,
+}
+
+pub fn Game.progress(self) -> Progress {
+  Progress {
+    is_eaten: @page.plots.map(plot => plot.is_eaten),
+    body: @body,
+    tastes: @tastes,
+    spot: @spot,
+    day: @day,
+    steps_left: @steps_left,
+    bites_left: @bites_left,
+    cheer: @cheer,
+    rng: @rng,
+  }
+}
+
+// Returns none if the progress doesn't fit the text, or breaks one of the game's rules.
+pub fn resume(text: Str, take progress: Progress) -> Game? {
+  Progress { is_eaten, body, tastes, spot, day, steps_left, bites_left, cheer, rng } = take progress
+  home = try page_with_holes(text, is_eaten)
+  if not (0 <= spot.row < home.rows.size and margin <= spot.column < layout.page_width) {
+    return none
+  }
+
+  if steps_left > Mood.blissful.steps or bites_left > bites_per_day { return none }
+  if not could_live_on(body, home) { return none }
+  Game { page: home, body, tastes, spot, day, steps_left, bites_left, cheer, rng }
+}
+
+fn page_with_holes(text: Str, is_eaten: [Bool]) -> Page? {
+  var home = Page(text)
+  if is_eaten.size != home.plots.size { return none }
+  for at in 0..is_eaten.size {
+    if is_eaten[at] { home.eat(at) }
+  }
+
+  home
+}
+
+// Whether the worm is made of the page's eaten words, and craves what it can still get.
+fn could_live_on(worm: Body, home: Page) -> Bool {
+  var eaten = List<Char>(), left = List<Char>()
+  for plot in home.plots {
+    if plot.is_eaten { eaten.extend(plot.word.letters) } else { left.extend(plot.word.letters) }
+  }
+
+  if not worm.is_made_from(eaten) { return false }
+  if worm.craving.is_empty() { return left.is_empty() and worm.segments.size > 0 }
+  worm.craving.all(letter => worm.stomach.has(letter) or left.has(letter))
+}
+
 fn letters_near(home: Page, spot: Spot) -> List<Char> {
   claim every letter in result { is_left(home.plots, letter) }
   claim result.is_empty() == is_bare(home.plots)

@@ -1,4 +1,5 @@
 // The likes and dislikes that repeated meals leave behind.
+import bytes { Bytes }
 import ./page { Word }
 
 // Every word has two flavors: its own, and that of its first letter.
@@ -12,6 +13,8 @@ table meals_to_form(flavor: Flavor) -> Int {
 
 pub type Tastes { pub readonly formed: Map<Flavor, Taste> = Map(), meals: Map<Flavor, Int> = Map() }
   claim every method { lasts(old self, self) }
+
+pub Tastes is Bytes
 
 pub fn Tastes.new() -> Tastes { Tastes {} }
 
