@@ -1,0 +1,72 @@
+import random
+import ./play
+import ./story
+
+fn worm_on(text: Str, seed: Int = 1) -> Worm? {
+  Worm { text, state: try game.hatch(text, random.new(seed)) }
+}
+
+fn fed_worm() -> Worm {
+  var worm = worm_on("ox ox ox ox red café") else panic("the text has words")
+  for line in ["eat ox ox ox", "sleep", "eat red café", "sleep", "left"] {
+    _ = play.answer(edit worm.state, line)
+  }
+
+  worm
+}
+
+test "a file that's cut short, added to or changed in any byte is refused" {
+  good = encode(fed_worm())
+  expect decode(good) is not none
+  expect decode(good + [0]) is none and decode(good + good) is none
+  for at, byte in good {
+    expect decode(good[..at]) is none
+    var damaged = copy good
+    for flipped in 1..=255 {
+      damaged[at] = byte ^ u8(flipped)
+      expect decode(damaged) is none
+    }
+  }
+}
+
+test "a checksum alone doesn't make a saved game" (payload: List<u8>) {
+  expect decode(seal(payload)) is none
+}
+
+type Order = eat | go | sleep | up | down | left | right | sniff | worm | page
+
+fn Order.typed(self, state: Game) -> Text {
+  if self is :eat | :go and game.nearest_where(state.page, state.spot, _ => true) is some(at) {
+    return "{@name} \"{state.page.plots[at].word.spelling}\""
+  }
+
+  @name
+}
+
+// Plays the orders in one sitting, and again with a sitting for each.
+fn play_both(take worm: Worm, orders: [Order]) -> Game {
+  var steady = copy worm.state
+  for order in orders {
+    line = order.typed(steady)
+    worm = decode(encode(worm)) else panic("the worm didn't come back")
+    expect play.answer(edit worm.state, line) == play.answer(edit steady, line)
+  }
+
+  steady
+}
+
+test "leaving and coming back changes no reply" (text: Text, orders: List<Order>, seed: u8) {
+  _ = play_both(worm_on(text, seed) else return, orders)
+}
+
+test "leaving and coming back changes no reply through a long life" {
+  seed = each(0..4)
+  var rng = random.new(seed), orders = List<Order>()
+  worm = worm_on(story.generate(edit rng), seed) else panic("a story has words")
+  for _ in 0..50 {
+    orders.extend([:go, :eat, :eat, Order.all[rng.below(10)], :eat, :sleep])
+  }
+
+  state = play_both(worm, orders)
+  expect state.body.segments.size >= 3 and state.tastes.formed.size >= 5
+}
