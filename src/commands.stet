@@ -3,6 +3,9 @@ import ./body
 import ./game { Direction }
 import ./layout
 
+// What a worm is saved as.
+pub type Name = Text where 1 <= it.size <= 20 and it.bytes.all(c => c is 'a'..='z' | '0'..='9')
+
 pub type Command =
   | eat(List<Text>)
   | go(Text)

@@ -1,0 +1,104 @@
+// Keeps worms in the current folder, each in its NAME.worm.
+//
+// A save puts a whole new file in the old one's place, so nobody ever sees half of one. A game
+// holds a lock on its file, and locks each new file before that gets the name. So the file that has
+// the name is always locked while its game runs, and a killed game's lock goes with it.
+import backoff
+import io
+import system { Overwrite }
+import ./commands { Name }
+import ./saved { Worm }
+
+// A game's hold on its worm's file.
+pub type Hold { pub readonly name: Name, file: io.File, contents: List<u8> }
+
+fn path_of(name: Name) -> Path { "./{name}.worm" }
+
+// Fails with :exists if anything has the file's name.
+pub fn create(name: Name, worm: Worm) -> Hold {
+  path = path_of(name)
+  if io.exists(path) { fail io.error(path, :exists) }
+  contents = saved.encode(worm)
+  Hold { name, file: write_new(path, contents), contents }
+}
+
+// Writes nothing if the worm hasn't changed. Fails with :changed if someone has changed its file.
+pub fn Hold.save(edit self, worm: Worm) {
+  contents = saved.encode(worm)
+  if contents == @contents { return }
+  path = path_of(@name)
+  @file = if io.exists(path) { @write_over(path, contents) } else { write_new(path, contents) }
+  @contents = contents
+}
+
+fn write_new(path: Path, contents: [u8]) -> io.File {
+  with_draft(path, contents, :nothing, draft => {
+    draft.publish() catch e {
+      // A failing disk may have given it the name anyway.
+      if has_name(draft.file, path) { io.remove(path) }
+      fail e
+    }
+  })
+}
+
+fn Hold.write_over(self, path: Path, contents: [u8]) -> io.File {
+  with_draft(path, contents, :writable, draft => {
+    if @file.read_all() != @contents or not has_name(@file, path) { fail io.error(path, :changed) }
+    draft.publish()
+  })
+}
+
+fn has_name(file: io.File, path: Path) -> Bool {
+  io.stat_no_follow(path) is some(named) and named.is_same_file(file.stat())
+}
+
+// A file that's locked and written, but doesn't have its name yet.
+type Draft { file: io.File, folder: io.File }
+
+// These are the steps of io.save, which can't be used because it has no way to keep the file
+// locked.
+fn with_draft(
+  path: Path,
+  contents: [u8],
+  overwrite: Overwrite,
+  finish: fn(Draft) fails io.Error,
+) -> io.File {
+  draft = Draft(path, overwrite)
+  {
+    draft.file.lock(0s)
+    draft.file.add(contents)
+    draft.file.sync()
+    finish(draft)
+  } catch e {
+    _ = Disk.unlink(draft.file.handle)  // If this fails too, the next save removes it.
+    fail e
+  }
+
+  take draft.file
+}
+
+fn Draft.new(path: Path, overwrite: Overwrite) -> Draft {
+  name = path.display()
+  folder = match Disk.open_to_change(:path(path)) {
+    :ok(handle) => io.File.of(handle, name)
+    :failed(reason) => fail io.error(path, reason)
+  }
+
+  // The name is busy while another game is trying to take it.
+  var retries = backoff.Backoff(max_attempts: 200, first_delay: 5ms, max_delay: 100ms)
+  loop {
+    match Disk.draft(folder.handle, name.trim_prefix("./"), overwrite, none) {
+      :ok(handle) => return Draft { file: io.File.of(handle, name), folder }
+      :failed(:busy) => if not retries.wait() { fail io.error(path, :busy) }
+      :failed(reason) => fail io.error(path, reason)
+    }
+  }
+}
+
+fn Draft.publish(self) {
+  match Disk.publish(@file.handle, even_if_canceled: false, stays_open: true) {
+    :done => @folder.sync()
+    :failed(reason) => fail @file.error(reason)
+    :timed_out | :canceled | :malformed => fail @file.error(:other)
+  }
+}
