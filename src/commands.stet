@@ -15,6 +15,7 @@ pub type Command =
   | look
   | page
   | worm
+  | save(Name?)  // The name is none if it was bad or missing.
   | help
   | quit
 
@@ -35,6 +36,7 @@ pub const help: List<Text> = [
   "look          see today's view again",
   "page          see the whole text",
   "worm          see the whole worm, and its tastes",
+  "save NAME     keep the worm in NAME.worm, now and after every move",
   "quit          close the book",
   "",
   "A step is one line up or down, or {game.stride} characters sideways.",
@@ -44,6 +46,9 @@ pub const help: List<Text> = [
   "Adjectives are treats, and a happier worm wakes with more steps.",
   "Repeat a word, or a first letter, and it forms a taste for life:",
   "love if it feels fine after that meal, and loathing if it doesn't.",
+  "",
+  "To come back to a saved worm, run: bookworm --worm NAME",
+  "To see the worms that are saved here, run: bookworm --list",
 ]
 
 pub fn parse(line: Str) -> Command {
@@ -60,12 +65,16 @@ pub fn parse(line: Str) -> Command {
       :eat(words)
     }
     "go" | "g" => parse_go(rest)
+    // A name has to be good as it was typed, and not just once a ligature has been tidied away.
+    "save" => :save(if line.contains(rest) { parse_name(rest) } else { none })
     else => {
       if not rest.is_empty() { fail Mistake.unknown }
       plain_command(verb) else fail Mistake.unknown
     }
   }
 }
+
+pub fn parse_name(typed: Str) -> Name? { Name.of(typed.lower_ascii()) }
 
 fn parse_go(typed: Str) -> Command {
   (first, rest) = typed.cut(' ')
@@ -113,3 +122,8 @@ expect ["s", "z", "?", "q", "exit"].map(line => parse(line))
 
 expect parse("quit it") fails :unknown
 expect parse("dance") fails :unknown
+expect parse(" SAVE\tPip2 ") == :save("pip2")
+expect parse("save {"Z".repeat(20)}") == :save("z".repeat(20))
+
+expect parse("save {each("", "z".repeat(21), "a b", "a.b", "../a", "é", "ﬁn", "\u{212a}")}")
+  == :save(none)

@@ -1,12 +1,16 @@
 // bookworm [FILE] [--seed N]
 //
-// Only this module reads and prints. The game itself takes a line and returns lines.
+// Only this module talks to the player, and only shelf touches a worm's file. The game itself takes
+// a line and returns lines.
 import cli
 import io
 import random
 import unix
-import ./game { Game }
+import ./commands { Name }
+import ./game
 import ./play
+import ./saved { Worm }
+import ./shelf { Hold }
 import ./story
 
 // Raise a worm on any text.
@@ -59,7 +63,7 @@ fn run(options: Options) {
   // A terminal can be read after Ctrl-D, but a Reader that has met the end reads no more. One that
   // still holds bytes hasn't met it, and is kept so that they aren't lost.
   if Terminal.is_terminal(:input) and input.buffered().is_empty() { input = io.stdin() }
-  raise(hatched else fail NoWords {}, edit input)
+  raise(Worm { text, state: hatched else fail NoWords {} }, none, edit input)
 }
 
 fn ask_for_text(edit input: io.Reader) -> Book {
@@ -87,14 +91,33 @@ fn ask_for_text(edit input: io.Reader) -> Book {
   Book { text: if is_blank { none } else { text }, may_be_cut }
 }
 
-fn raise(take state: Game, edit input: io.Reader) {
+fn raise(take worm: Worm, take hold: Hold?, edit input: io.Reader) {
   while input.read_line() is some(line) {
-    reply = play.answer(edit state, line.utf8_lossy())
+    reply = play.answer(edit worm.state, line.utf8_lossy(), hold?.name)
+    if edit hold is some(held) {
+      // The file may get one command ahead of what the player has seen, but no more.
+      if Stdout.flush() is :failed(reason) { fail io.Error { path: "standard output", reason } }
+      held.save(worm)
+    } else if reply.save_as is some(name) {
+      hold = shelf.create(name, worm) catch e {
+        show([why_unsaved(name, e)])
+        continue
+      }
+    }
+
     show(reply.lines)
     if reply.is_last { return }
   }
 
-  show(play.farewell(state))
+  show(play.farewell(worm.state, hold?.name))
+}
+
+fn why_unsaved(name: Name, failure: io.Error) -> Text {
+  if failure.reason is :exists {
+    return "There's already a {name}.worm here. Choose another name."
+  }
+
+  "Couldn't write {name}.worm, so the worm isn't saved."
 }
 
 fn show(lines: [Text]) {

@@ -1,19 +1,23 @@
 // Carries out the player's commands, and tells what came of them.
-import ./commands { Command }
+import ./commands { Command, Name }
 import ./game { Game, Meal, Night, Refusal }
 import ./page { Spot }
 import ./tastes
 import ./view
 
-pub data Reply { lines: List<Text>, is_last: Bool = false }
+pub data Reply {
+  lines: List<Text>,
+  is_last: Bool = false,
+  save_as: Name? = none,  // The lines are only true once the worm has been saved under this name.
+}
 
 pub fn opening(state: Game) -> List<Text> {
   ["Something stirs in the margin. A bookworm has hatched!", ""]
     + view.day(state)
-    + ["", "Try: sniff, eat WORD, sleep or help."]
+    + ["", "Try: sniff, eat WORD, sleep, save NAME or help."]
 }
 
-pub fn answer(edit state: Game, line: Str) -> Reply {
+pub fn answer(edit state: Game, line: Str, kept_as: Name? = none) -> Reply {
   // No command gets round the game's rules, as one could by swapping in another Game.
   claim page.only_loses_words(old state.page, state.page)
   claim tastes.lasts(old state.tastes, state.tastes)
@@ -35,19 +39,35 @@ pub fn answer(edit state: Game, line: Str) -> Reply {
     :look => view.day(state)
     :page => view.whole_page(state)
     :worm => view.whole_worm(state.body, state.mood().face) + view.taste_lines(state.tastes)
+    :save(name) => return save(name, kept_as)
     :help => commands.help
-    :quit => return Reply { lines: farewell(state), is_last: true }
+    :quit => return Reply { lines: farewell(state, kept_as), is_last: true }
   }
 
   Reply { lines }
 }
 
-pub fn farewell(state: Game) -> List<Text> {
+pub fn farewell(state: Game, kept_as: Name?) -> List<Text> {
   ["You close the book softly on day {state.day}, with the worm inside.", ""]
     + view.whole_worm(state.body, "-_-")
     + ["", tally(state)]
     + view.taste_lines(state.tastes)
+    + if kept_as is some(name) { [way_back(name)] } else { [] }
 }
+
+fn save(wanted: Name?, kept_as: Name?) -> Reply {
+  if kept_as is some(name) {
+    return Reply { lines: ["The worm is already saved as {name}, after every move."] }
+  }
+
+  name = wanted else return Reply {
+    lines: ["Save as what? Give 1 to 20 letters (a to z) or digits, as in: save pip"],
+  }
+
+  Reply { lines: ["Saved from now on. {way_back(name)}"], save_as: name }
+}
+
+fn way_back(name: Name) -> Text { "To come back, run: bookworm --worm {name}" }
 
 fn tally(state: Game) -> Text {
   eaten = state.page.plots.size - state.page.words_left()
