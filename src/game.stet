@@ -335,6 +335,11 @@ pub fn Game.find(self, spelling: Str) -> Size {
 
 pub fn Game.mood(self) -> Mood { mood.mood_of(@body.is_clogged(), @cheer) }
 
+// The last word took a bite, so a worm that has all of its bites has slept since.
+pub fn Game.is_moth(self) -> Bool {
+  @bites_left == bites_per_day and @body.segments.size > 0 and @page.words_left() == 0
+}
+
 pub fn Game.steps_to(self, at: Size) -> Int { steps_between(@spot, @page.plots[at].word.spot) }
 
 // Lists the words that today's steps could reach, nearest first, and each spelling only once.

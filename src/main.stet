@@ -1,4 +1,5 @@
 // bookworm [FILE] [--seed N]
+// bookworm --worm NAME
 //
 // Only this module talks to the player, and only shelf touches a worm's file. The game itself takes
 // a line and returns lines.
@@ -17,11 +18,13 @@ import ./story
 data Options {
   file: cli.File?,  // the text, if you'd rather not paste it
   seed: Int?,       // the same number gives the same game
-}
+  worm: Text?,      // come back to the worm that was saved under this name
+} where worm is none or (file is none and seed is none), "--worm can't go with a text or --seed"
 
-Options is cli.Cli { file as "FILE" }
+Options is cli.Cli { file as "FILE", worm as "--worm NAME" }
 
 type NoWords {}
+type BadName {}
 
 // Linux's terminals pass on this many bytes of a line, before its ending, and drop the rest.
 const terminal_line_bytes = 4095
@@ -34,6 +37,9 @@ fn main() -> u8 {
   run(options) catch e {
     return match e {
       NoWords(_) => io.report(1, "bookworm: the text has no words to eat")
+      BadName(_) => io.report(2, "bookworm: a worm's name is 1 to 20 letters (a to z) or digits")
+      shelf.Refused(refused) =>
+        io.report(2, "bookworm: {refused.name}.worm {refused.problem.message}")
       io.Error(reason) => io.report(2, "bookworm: {reason}")
     }
   }
@@ -42,6 +48,22 @@ fn main() -> u8 {
 }
 
 fn run(options: Options) {
+  if options.worm is some(typed) {
+    come_back(commands.parse_name(typed) else fail BadName {})
+  } else {
+    hatch(options)
+  }
+}
+
+fn come_back(name: Name) {
+  (worm, hold) = shelf.open(name)
+  show(play.reopening(worm.state))
+  if hold is none { return }
+  var input = io.stdin()
+  raise(worm, hold, edit input)
+}
+
+fn hatch(options: Options) {
   var rng = random.new(options.seed else Random.below(1 << 62))
   var input = io.stdin()
   book = if options.file is some(file) {

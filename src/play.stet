@@ -17,6 +17,11 @@ pub fn opening(state: Game) -> List<Text> {
     + ["", "Try: sniff, eat WORD, sleep, save NAME or help."]
 }
 
+pub fn reopening(state: Game) -> List<Text> {
+  if state.is_moth() { return ending(state) }
+  ["You open the book, and the worm looks up.", ""] + view.day(state)
+}
+
 pub fn answer(edit state: Game, line: Str, kept_as: Name? = none) -> Reply {
   // No command gets round the game's rules, as one could by swapping in another Game.
   claim page.only_loses_words(old state.page, state.page)
@@ -142,15 +147,14 @@ fn tunnel(edit state: Game, goal: Spot) -> List<Text> {
 fn sleep(edit state: Game) -> Reply {
   news = tell_night(state.sleep()) + [""]
   if state.page.words_left() > 0 { return Reply { lines: news + view.day(state) } }
-  Reply { lines: news + ending(state), is_last: true }
+  Reply { lines: news + view.whole_page(state) + [""] + ending(state), is_last: true }
 }
 
 fn ending(state: Game) -> List<Text> {
   proved require state.body.segments.size > 0
 
   face = state.mood().face
-  view.whole_page(state)
-    + ["", "The page is all lace now. The worm stretches out one last time,", ""]
+  ["The page is all lace now. The worm stretches out one last time,", ""]
     + view.whole_worm(state.body, face)
     + ["", "spins a cocoon from the punctuation, and on day {state.day} comes out as", ""]
     + view.moth(state.body, face)

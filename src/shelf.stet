@@ -12,7 +12,48 @@ import ./saved { Worm }
 // A game's hold on its worm's file.
 pub type Hold { pub readonly name: Name, file: io.File, contents: List<u8> }
 
+pub table Problem | message: LogLine {
+  damaged         | "isn't a saved game, or is damaged"
+  in_use          | "is open in another game"
+}
+
+pub data Refused { name: Name, problem: Problem }
+
 fn path_of(name: Name) -> Path { "./{name}.worm" }
+
+// A moth never changes, so it needs no hold.
+pub fn open(name: Name) -> (Worm, Hold?) {
+  file = open_file(name)
+  contents = read_contents(file)
+  worm = saved.decode(contents) else fail Refused { name, problem: :damaged }
+  if worm.state.is_moth() { return (worm, none) }
+
+  // If the file has lost its name, its game has saved since we opened it, and let go of its lock.
+  in_use = Refused { name, problem: :in_use }
+  file.lock(0s) catch io.Error { reason: :busy, .. } { fail in_use }
+  if not has_name(file, path_of(name)) { fail in_use }
+  (worm, Hold { name, file, contents })
+}
+
+// A pipe might never end, and a link would make two names for one worm.
+fn open_file(name: Name) -> io.File {
+  path = path_of(name)
+  if io.stat_no_follow(path) is some(stat) and stat.kind is not :file {
+    fail io.error(path, :not_file)
+  }
+
+  // io.open's file couldn't be locked, and io.open_to_write would refuse one that's read-only.
+  match Disk.open(:path(path), :manage, :default) {
+    :ok(handle) => io.File.of(handle, path.display())
+    :failed(reason) => fail io.error(path, reason)
+  }
+}
+
+// Some other kind of file may be huge, so only its start is read.
+fn read_contents(file: io.File) -> List<u8> {
+  start = file.read_exact(0, saved.signature.size) else return []
+  if start == saved.signature.bytes { file.read_all() } else { start }
+}
 
 // Fails with :exists if anything has the file's name.
 pub fn create(name: Name, worm: Worm) -> Hold {

@@ -102,3 +102,94 @@ test "of two games that want one name at once, just one gets it" with scenarios 
     )
   })
 }
+
+const second_sitting = "eat saw\neat by\neat ran\nsleep\neat ran\nsleep\nsleep\nsave\n"
+
+test "a worm comes back as it was, without its text, and so does a copy" with scenarios {
+  with_tool(() => {
+    unbroken = run_command(hatching, input: "eat the\neat saw\nsave one\nlook\n{second_sitting}")
+    replies = unbroken.stdout.cut_text("--worm one\n\n").1 else panic("it wasn't saved")
+    expect replies.starts_with("== Day 1 == 18 of 20 words left ==")
+    expect replies.ends_with(
+      "4 words and grew 1 segment.\nTo come back, run: bookworm --worm one\n\n"
+    )
+
+    _ = save_pip()
+    scenarios.remove_file("page.txt")
+    scenarios.write_file("dot.worm", scenarios.read_file_bytes("pip.worm") else panic("no file"))
+    for (typed, name) in [("PIP", "pip"), ("dot", "dot")] {
+      stdout = "You open the book, and the worm looks up.\n\n" + replies.replace(" one", " {name}")
+      expect run_command("--worm {typed}", input: second_sitting) == CommandResult { stdout }
+    }
+  })
+}
+
+fn save_ash() -> CommandResult {
+  run_command("--seed 1", input: "save the cat\n.\nsave ash\neat save the cat\n")
+}
+
+test "a worm that's left on a bare page still has to sleep, and then stays a moth" with scenarios {
+  with_tool(() => {
+    _ = save_ash()
+    night = run_command("--worm ash", input: "sleep\n").stdout
+    expect night.starts_with("You open the book")
+    stdout = night[(night.find_bytes("The page is all lace now.") else panic("no moth"))..]
+    for _ in 0..2 {
+      expect run_command("--worm ash", input: "sleep\nlook\n") == CommandResult { stdout }
+    }
+  })
+}
+
+fn expect_refused(arguments: Str, reason: Str) {
+  before = scenarios.read_file_bytes("pip.worm")
+  ended = run_command(arguments, input: "sleep\n")
+  expect ended.exit_code == 2 and ended.stdout == "" and ended.stderr.contains(reason)
+  expect scenarios.read_file_bytes("pip.worm") == before
+}
+
+test "coming back needs a good name, nothing else, and a whole file" with scenarios {
+  with_tool(() => {
+    _ = save_pip()
+    expect_refused("--worm junk", "junk.worm")
+    expect_refused("--worm nobody", "nobody.worm")
+    expect scenarios.read_file("junk.worm") == junk and scenarios.read_file("nobody.worm") is none
+    for other in ["page.txt", "--seed 1"] { expect_refused("{other} --worm pip", "can't go with") }
+    for name in ["", "./pip", "pip.worm", "é"] {
+      expect_refused("--worm={name}", "1 to 20 letters")
+    }
+
+    pip = scenarios.read_file_bytes("pip.worm") else panic("no file")
+    for damaged in [[], copy pip[..pip.size - 1], pip.replace("hen", "pen")] {
+      scenarios.write_file("pip.worm", damaged)
+      expect_refused("--worm pip", "pip.worm isn't a saved game, or is damaged")
+    }
+  })
+}
+
+test "an open worm is refused until its game is killed" with scenarios {
+  with_tool(() => {
+    first = start_command(hatching)
+    tell(first, "save pip\n", "Saved from now on.")
+    expect_refused("--worm pip", "pip.worm is open in another game")
+    tell(first, "eat cat\n", "eats \"cat\"")
+    expect_refused("--worm pip", "pip.worm is open in another game")
+    first.signal(:kill)
+
+    second = start_command("--worm pip")
+    tell(second, "look\n", "The ░░░ woke up.")
+    expect_refused("--worm pip", "pip.worm is open in another game")
+  })
+}
+
+test "two games that come back at once never both play" with scenarios {
+  with_tool(() => {
+    _ = save_pip()
+    scenarios.check_concurrent(
+      "--worm pip",
+      "--worm pip",
+      busy: ["open in another game"],
+      first_input: "sleep\neat cat\n",
+      second_input: "eat red\nsleep\n",
+    )
+  })
+}
