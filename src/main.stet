@@ -1,5 +1,6 @@
 // bookworm [FILE] [--seed N]
 // bookworm --worm NAME
+// bookworm --list
 //
 // Only this module talks to the player, and only shelf touches a worm's file. The game itself takes
 // a line and returns lines.
@@ -13,13 +14,18 @@ import ./play
 import ./saved { Worm }
 import ./shelf { Hold }
 import ./story
+import ./view
 
 // Raise a worm on any text.
 data Options {
   file: cli.File?,  // the text, if you'd rather not paste it
   seed: Int?,       // the same number gives the same game
   worm: Text?,      // come back to the worm that was saved under this name
-} where worm is none or (file is none and seed is none), "--worm can't go with a text or --seed"
+  list: Bool,       // list the worms that are saved in this folder
+}
+  where worm is none or (file is none and seed is none), "--worm can't go with a text or --seed",
+    not list or (file is none and seed is none and worm is none),
+    "--list can't go with a text, --seed or --worm"
 
 Options is cli.Cli { file as "FILE", worm as "--worm NAME" }
 
@@ -48,10 +54,21 @@ fn main() -> u8 {
 }
 
 fn run(options: Options) {
-  if options.worm is some(typed) {
+  if options.list {
+    list_worms()
+  } else if options.worm is some(typed) {
     come_back(commands.parse_name(typed) else fail BadName {})
   } else {
     hatch(options)
+  }
+}
+
+fn list_worms() {
+  names = shelf.names()
+  if names.is_empty() { Console.print("No worms are saved here.") }
+  for name in names {
+    summary = shelf.peek(name).map(worm => view.summary(worm.state)) else "can't be read"
+    Console.print("{name}: {summary}")
   }
 }
 

@@ -21,6 +21,15 @@ pub data Refused { name: Name, problem: Problem }
 
 fn path_of(name: Name) -> Path { "./{name}.worm" }
 
+pub fn names() -> List<Name> {
+  io.list_names(".").filter_map(file => Name.of(try file.strip_suffix(".worm"))).sorted()
+}
+
+// Looks at a worm without taking its lock. Returns none if it can't be read, for whatever reason.
+pub fn peek(name: Name) -> Worm? {
+  saved.decode(read_contents(open_file(name))) catch _ { none }
+}
+
 // A moth never changes, so it needs no hold.
 pub fn open(name: Name) -> (Worm, Hold?) {
   file = open_file(name)

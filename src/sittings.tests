@@ -173,6 +173,7 @@ test "an open worm is refused until its game is killed" with scenarios {
     expect_refused("--worm pip", "pip.worm is open in another game")
     tell(first, "eat cat\n", "eats \"cat\"")
     expect_refused("--worm pip", "pip.worm is open in another game")
+    expect run_command("--list").stdout.ends_with("pip: day 1, 0 segments, 19 of 20 words left\n")
     first.signal(:kill)
 
     second = start_command("--worm pip")
@@ -191,5 +192,55 @@ test "two games that come back at once never both play" with scenarios {
       first_input: "sleep\neat cat\n",
       second_input: "eat red\nsleep\n",
     )
+  })
+}
+
+test "the list has worms, moths and what can't be read" with scenarios {
+  with_tool(() => {
+    _ = save_pip()
+    _ = run_command("--worm pip", input: second_sitting)
+    _ = save_ash()
+    _ = run_command("--worm ash", input: "sleep\n")
+    stdout = "ash: a moth since day 2, 1 segment\njunk: can't be read\n"
+      + "pip: day 4, 1 segment, 16 of 20 words left\n"
+    expect run_command("--list") == CommandResult { stdout }
+    for other in ["page.txt", "--seed 1", "--worm pip"] {
+      expect_refused("--list {other}", "can't go with")
+    }
+  })
+}
+
+test "the list has only good names in small letters, in order" with scenarios {
+  with_tool(() => {
+    scenarios.remove_file("junk.worm")
+    for file in [
+      "Pip.worm",
+      ".worm",
+      "a-b.worm",
+      "é.worm",
+      "a.WORM",
+      "a.worm.worm",
+      "a",
+      "{"a".repeat(21)}.worm",
+    ] {
+      scenarios.write_file(file, junk)
+    }
+
+    expect run_command("--list") == CommandResult { stdout: "No worms are saved here.\n" }
+    names = ["10", "9", "a", "a0", "aa", "b"]
+    for name in reverse names { scenarios.write_file("{name}.worm", "") }
+    expect run_command("--list").stdout == names.map(name => "{name}: can't be read\n").join("")
+  })
+}
+
+test "the list words its counts as the game does" with scenarios {
+  with_tool(() => {
+    _ = run_command("", input: "word ".repeat(1200) + "\n.\nsave big\n")
+    _ = run_command("", input: "word\n.\nsave wee\neat word\n")
+    expect run_command("--list").stdout.lines() == [
+      "big: day 1, 0 segments, 1,200 of 1,200 words left",
+      "junk: can't be read",
+      "wee: day 1, 0 segments, 0 of 1 word left",
+    ]
   })
 }

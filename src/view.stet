@@ -50,11 +50,19 @@ pub fn close_up(state: Game) -> List<Text> {
 }
 
 fn heading(state: Game) -> Text {
+  "== Day {state.day} == {words_left(state)} ".pad_end(margin_width + page_width, '=')
+}
+
+fn words_left(state: Game) -> Text {
   words = state.page.plots.size.with_noun("word", "words")
-  "== Day {state.day} == {state.page.words_left().with_commas()} of {words} left ".pad_end(
-    margin_width + page_width,
-    '=',
-  )
+  "{state.page.words_left().with_commas()} of {words} left"
+}
+
+// A worm's line in the list of those that are saved.
+pub fn summary(state: Game) -> Text {
+  segments = state.body.segments.size.with_noun("segment", "segments")
+  if state.is_moth() { return "a moth since day {state.day}, {segments}" }
+  "day {state.day}, {segments}, {words_left(state)}"
 }
 
 // The lines are these rows of the page, in order and equally indented, and one more for the worm.
