@@ -38,4 +38,5 @@
 - An empty line means `look`. `e`, `g`, `s`, `z`, `?` and `q` are short for `eat`, `go`, `sniff`, `sleep`, `help` and `quit`, and `exit` quits too.
 - A command that changes nothing writes nothing, so it's answered even if saving would fail.
 - If a kept worm's reply can't be printed, the game stops there, so that the worm doesn't move on unseen.
+- A `save` that fails leaves no file, unless the disk also fails to remove it.
 - `--list` exits with 2 if the folder itself can't be read.

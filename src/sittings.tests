@@ -244,3 +244,35 @@ test "the list words its counts as the game does" with scenarios {
     ]
   })
 }
+
+const moves: List<Text> = ["eat cat red\n", "sleep\n", "down\n"]
+
+// Counts the replies to `moves` that were printed whole. The opening ends as each of them does.
+fn replies_seen(stdout: Str) -> Int { max(stdout.count(" left\n\n") - 1, 0) }
+
+test "whatever stops a game, its worm comes back as it was last seen, or one command later"
+    with scenarios {
+  with_tool(() => {
+    var views = List<Text>()
+    for count in 0..=moves.size {
+      _ = run_command(hatching, input: "save pip\n" + moves[..count].join(""))
+      views.push(run_command("--worm pip").stdout)
+      scenarios.remove_file("pip.worm")
+    }
+
+    var shown = ""
+    simulate(() => {
+      shown = run_command(hatching, input: "save pip\n" + moves.join("")).stdout
+    })
+
+    scenarios.power_loss()
+    if scenarios.read_file_bytes("pip.worm") is none {
+      expect not shown.contains("Saved from now on.")
+    } else if shown.contains("so the worm isn't saved.") {
+      // The disk could neither finish the first save nor undo it. The worm was never kept.
+      expect run_command("--worm pip").stdout == views[0]
+    } else {
+      expect views[replies_seen(shown)..].first_items(2).has(run_command("--worm pip").stdout)
+    }
+  })
+}
