@@ -14,6 +14,7 @@ pub type Hold { pub readonly name: Name, file: io.File, contents: List<u8> }
 
 pub table Problem | message: LogLine {
   damaged         | "isn't a saved game, or is damaged"
+  not_plain       | "isn't a plain file"
   in_use          | "is open in another game"
 }
 
@@ -48,7 +49,7 @@ pub fn open(name: Name) -> (Worm, Hold?) {
 fn open_file(name: Name) -> io.File {
   path = path_of(name)
   if io.stat_no_follow(path) is some(stat) and stat.kind is not :file {
-    fail io.error(path, :not_file)
+    fail Refused { name, problem: :not_plain }
   }
 
   // io.open's file couldn't be locked, and io.open_to_write would refuse one that's read-only.

@@ -85,7 +85,8 @@ for name in ["folder", "pipe", "link", "loose", "far"]:
     assert f"There's already a {name}.worm here." in run("tale", f"save {name}\n").stdout
     assert f"{name}: can't be read\n" in run("--list").stdout
     refused = run(f"--worm {name}")
-    assert (refused.returncode, refused.stdout) == (2, "") and f"{name}.worm" in refused.stderr
+    assert (refused.returncode, refused.stdout) == (2, "")
+    assert refused.stderr == f"bookworm: {name}.worm isn't a plain file\n"
 
 # A worm on a text of 2 MB.
 Path("novel").write_text("The quick brown fox jumps over a lazy old dog.\n" * 45000)
