@@ -14,7 +14,8 @@ pub type Body {
   pub readonly craving: List<Char> = [],         // The letters of the next segment.
 }
   // A craving never repeats a letter, so one of each is enough to meet it.
-  claim every letter in @craving { @craving.count_of(letter) <= 1 }
+  // allow(slow-guard): a craving has at most 6 letters.
+  claim every letter in @craving { @craving.count(other => other == letter) <= 1 }
   claim every segment in @segments { segment.size > 0 }
 
 pub Body is Bytes
@@ -28,15 +29,34 @@ pub spec fn Body.holds(self, letter: Char) -> Int {
 
 // Whether these letters are enough to make the worm, with none used twice.
 pub fn Body.is_made_from(self, letters: [Char]) -> Bool {
-  var spare = Map<Char, Int>()
-  for letter in letters { spare.increment(letter) }
-  for letter in @stomach + @segments.flat_map(segment => segment) {
-    edit count = spare.get_or_insert(letter, 0)
-    if count == 0 { return false }
-    count -= 1
+  claim result == every letter: Char { @holds(letter) <= letters.count_of(letter) }
+
+  var held = copy @stomach
+  for at, segment in @segments {
+    invariant every letter: Char {
+      held.count_of(letter)
+        == @stomach.count_of(letter) + @segments[..at].sum(done => done.count_of(letter))
+    }
+
+    held.extend(segment)
   }
 
-  true
+  is_among(held, letters)
+}
+
+fn is_among(wanted: [Char], letters: [Char]) -> Bool {
+  claim result == every letter: Char { wanted.count_of(letter) <= letters.count_of(letter) }
+
+  (needed, on_hand) = (tally(wanted), tally(letters))
+  wanted.all(letter => (needed.get(letter) else 0) <= (on_hand.get(letter) else 0))
+}
+
+fn tally(letters: [Char]) -> Map<Char, Int> {
+  claim every letter: Char { (result.get(letter) else 0) == letters.count_of(letter) }
+
+  var counts = Map<Char, Int>()
+  for letter in letters { counts.increment(letter) }
+  counts
 }
 
 pub fn Body.missing(self) -> List<Char> { @craving.filter(letter => not @stomach.has(letter)) }

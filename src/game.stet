@@ -197,7 +197,19 @@ pub fn resume(text: Str, take progress: Progress) -> Game? {
   Game { page: home, body, tastes, spot, day, steps_left, bites_left, cheer, rng }
 }
 
+// A game's text and its progress give back all of it.
+pub proof fn resumes_unchanged(text: Str, state: Game) {
+  require page.only_loses_words(Page(text), state.page) and state.is_on_page()
+  claim resume(text, state.progress()) is some(resumed) and identical(resumed, state)
+}
+
 fn page_with_holes(text: Str, is_eaten: [Bool]) -> Page? {
+  claim (result is not none) == (is_eaten.size == Page(text).plots.size)
+  claim if result is some(holey) {
+    page.only_loses_words(Page(text), holey)
+      and every at, plot in holey.plots { plot.is_eaten == is_eaten[at] }
+  }
+
   var home = Page(text)
   if is_eaten.size != home.plots.size { return none }
   for at in 0..is_eaten.size {
@@ -209,14 +221,35 @@ fn page_with_holes(text: Str, is_eaten: [Bool]) -> Page? {
 
 // Whether the worm is made of the page's eaten words, and craves what it can still get.
 fn could_live_on(worm: Body, home: Page) -> Bool {
-  var eaten = List<Char>(), left = List<Char>()
-  for plot in home.plots {
-    if plot.is_eaten { eaten.extend(plot.word.letters) } else { left.extend(plot.word.letters) }
+  claim result
+    == ((every letter: Char { worm.holds(letter) <= times_eaten(home.plots, letter) })
+      and (every letter in worm.craving { worm.stomach.has(letter) or is_left(home.plots, letter) })
+      and if worm.craving.is_empty() { is_bare(home.plots) and worm.segments.size > 0 })
+
+  if not worm.is_made_from(letters_eaten(home)) { return false }
+  if worm.craving.is_empty() { return home.words_left() == 0 and worm.segments.size > 0 }
+  worm.craving.all(letter => worm.stomach.has(letter) or has_left(home, letter))
+}
+
+fn letters_eaten(home: Page) -> List<Char> {
+  claim every letter: Char { result.count_of(letter) == times_eaten(home.plots, letter) }
+
+  var letters = List<Char>()
+  for at, plot in home.plots {
+    invariant every letter: Char {
+      letters.count_of(letter) == times_eaten(home.plots[..at], letter)
+    }
+
+    if plot.is_eaten { letters.extend(plot.word.letters) }
   }
 
-  if not worm.is_made_from(eaten) { return false }
-  if worm.craving.is_empty() { return left.is_empty() and worm.segments.size > 0 }
-  worm.craving.all(letter => worm.stomach.has(letter) or left.has(letter))
+  letters
+}
+
+fn has_left(home: Page, letter: Char) -> Bool {
+  claim result == is_left(home.plots, letter)
+
+  home.plots.any(plot => not plot.is_eaten and plot.word.letters.has(letter))
 }
 
 fn letters_near(home: Page, spot: Spot) -> List<Char> {
@@ -383,6 +416,7 @@ pub fn Game.tunnel(edit self, goal: Spot) -> Int {
 pub fn Game.eat(edit self, spelling: Str) -> Meal {
   claim if fails { identical(self, old self) }
   claim @day == old @day
+  claim if succeeds { not @is_moth() }
 
   // A worm with room and a bite left eats any word that it can reach. Otherwise it says why not.
   claim succeeds
@@ -478,6 +512,7 @@ pub fn Game.sleep(edit self) -> Night {
 
   // With the page bare, the last craving's letters can only have been in the stomach.
   claim if is_bare(@page.plots) { @body.segments.size > 0 }
+  claim @is_moth() == is_bare(@page.plots)
 
   // No letter appears or vanishes in the night.
   claim every letter: Char {

@@ -34,6 +34,9 @@ pub fn answer(edit state: Game, line: Str, kept_as: Name? = none) -> Reply {
     game.is_along(old state.spot, state.spot, direction, steps)
   }
 
+  // Asking to save costs nothing.
+  claim if order is some(:save(_)) { identical(state, old state) }
+
   command = commands.parse(line) catch mistake { return Reply { lines: [mistake.advice] } }
   lines = match command {
     :eat(words) => feed(edit state, words)
