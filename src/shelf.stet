@@ -67,6 +67,10 @@ fn read_contents(file: io.File) -> List<u8> {
 
 // Fails with :exists if anything has the file's name.
 pub fn create(name: Name, worm: Worm) -> Hold {
+  // The first save never asks to replace anything.
+  claim before Disk.draft(_, _, overwrite, _) { overwrite is :nothing }
+  claim before Disk.publish(_, _, _) { io.File.lock returned _ and io.File.sync returned _ }
+
   path = path_of(name)
   if io.exists(path) { fail io.error(path, :exists) }
   contents = saved.encode(worm)
@@ -75,6 +79,9 @@ pub fn create(name: Name, worm: Worm) -> Hold {
 
 // Writes nothing if the worm hasn't changed. Fails with :changed if someone has changed its file.
 pub fn Hold.save(edit self, worm: Worm) {
+  // A file gets the worm's name only once it's locked and on the disk.
+  claim before Disk.publish(_, _, _) { io.File.lock returned _ and io.File.sync returned _ }
+
   contents = saved.encode(worm)
   if contents == @contents { return }
   path = path_of(@name)
