@@ -1,3 +1,4 @@
+import codec
 import random
 import ./play
 import ./story
@@ -7,7 +8,7 @@ fn worm_on(text: Str, seed: Int = 1) -> Worm? {
 }
 
 fn fed_worm() -> Worm {
-  var worm = worm_on("ox ox ox ox red café") else panic("the text has words")
+  var worm = worm_on("ox ox ox ox red café\n") else panic("the text has words")
   for line in ["eat ox ox ox", "sleep", "eat red café", "sleep", "left"] {
     _ = play.answer(edit worm.state, line)
   }
@@ -31,6 +32,22 @@ test "a file that's cut short, added to or changed in any byte is refused" {
 
 test "a checksum alone doesn't make a saved game" (payload: List<u8>) {
   expect decode(seal(payload)) is none
+}
+
+// What the first version that could save wrote for fed_worm. Players have such files, so keep it.
+const first_version = """
+  VGhlIFBldCBCb29rd29ybQqCToXY84miDT8hYSzfohqtssUny3jVwd5kH0UkM+SC9ovnH4ktoyzV
+  OW2MHybLGJ5KfwsVH51Tatbb8zxHBwODkWvugZKyQXJhQ3jpY0N4b3JGAQEBAAEBAweC3yd1WQoA
+  gpQUUthswWWDQm94A8HGNhhvA8Flg0NyZWQBwcY2GHIBwWWDRWNhZsOpAcHGNhhjAWLBZYNCb3jA
+  TfpWb3ggb3ggb3ggb3ggcmVkIGNhZsOpCr3ujNk=
+  """
+
+test "a worm that the first version saved still opens" {
+  contents = codec.from_base64(first_version) else panic("it's base64")
+  worm = decode(contents) else panic("the worm didn't come back")
+  expect encode(worm) == encode(fed_worm())
+  expect play.reopening(worm.state)[4..8]
+    == ["      ░░ ░░ ░░ ox ░░░ ░░░░", "              ~~@", "", "Worm     ~(xéc)(^_^)"]
 }
 
 type Order = eat | go | sleep | up | down | left | right | sniff | worm | page

@@ -75,6 +75,12 @@ with open("/dev/full", "w") as full:
     assert run("--worm dot", "sleep\n" * 5, stdout=full).returncode == 2
 assert last_day(run("--worm dot").stdout) == 2
 
+# A reader that's only slow holds the game up, and loses nothing.
+game = start("--worm dot")
+tell(game, "help\n" * 200 + "sleep\nquit\n")
+time.sleep(1)
+assert last_day(game.stdout.read()) == 3 and game.wait() == 0
+
 # Whatever isn't a plain file keeps its name, and is never read.
 os.mkdir("folder.worm")
 os.mkfifo("pipe.worm")
