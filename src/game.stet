@@ -235,11 +235,7 @@ fn letters_eaten(home: Page) -> List<Char> {
   claim every letter: Char { result.count_of(letter) == times_eaten(home.plots, letter) }
 
   var letters = List<Char>()
-  for at, plot in home.plots {
-    invariant every letter: Char {
-      letters.count_of(letter) == times_eaten(home.plots[..at], letter)
-    }
-
+  for plot in home.plots {
     if plot.is_eaten { letters.extend(plot.word.letters) }
   }
 
