@@ -1,8 +1,7 @@
 # Notes
 
 ## Open questions
-- What if a worm's file is removed or renamed while its game is open? The next change writes NAME.worm again, so that the worm isn't lost. If anything else has been put in its place, that's left alone, and the save fails.
-- Should a NAME.worm that's a symbolic link be followed? It counts as a file that can't be read, so that a save never changes a file of another name.
+- What should `spit` do with a letter that the worm craves, when no uneaten word has it? The ticket would spit it out, and leave the worm waiting for good, against rule 4. So it's refused at no cost, after the ticket's three refusals: `The worm craves "e", and there's none left on the page.` A new craving would be another answer, but spitting would then change more than the stomach, and a worm on a bare page could be left with nothing to grow from.
 
 ## Rules that must always hold
 1. An eaten word leaves a hole of exactly the same length, and the rest of the page stays as it was.
@@ -18,6 +17,8 @@
 11. Leaving and coming back changes nothing. The same commands get the same replies as in one sitting, future cravings and half-formed tastes included.
 12. However a game stops, even killed while saving, my kept worm comes back as I last saw it, or one whole command later.
 13. Saving never overwrites another worm or any other file, and two games never play the same worm at once.
+14. Spitting takes only the letter that I named, and only from the stomach. The page and the segments stay as they were.
+15. A worm that I saved before there was `spit` still comes back, and can spit.
 
 ## Other rules
 - A word is a run of letters in any script, with its accents and inner apostrophes. Hyphens and digits split words and can't be eaten. Each Chinese character is a word, with any marks that follow it. An invisible character, such as a joiner, neither splits a word nor has to be typed.
@@ -30,7 +31,8 @@
 - From a pipe or a file, the end of the input ends a paste, and quits the game. If its terminal goes away, the game ends.
 - Of two copies of a word that are equally near, the worm takes the one that's read first. `eat` with several words stops at the first that's refused, and never moves toward a word that's out of reach.
 - After `go`, a direction in any case means just what it would alone. With anything attached, as in `go down.`, it's a word. Any other `go` that's followed by more than one thing, parted by spaces, is refused. `eat` takes only words, and ignores digits and punctuation, so `eat up` eats "up".
-- A craving has 3 different letters, and one more for every 3 segments, up to 6. It's drawn from the stomach and from words at most 4 steps beyond the nearest one, and is shorter if those have too few letters. It stays until it's met, and one of each of its letters is kept in the stomach.
+- A craving has 3 different letters, and one more for every 3 segments, up to 6. It's drawn from the stomach and from words at most 4 steps beyond the nearest one, and is shorter if those have too few letters. It stays until it's met, and one of each of its letters is kept in the stomach overnight.
+- `spit` takes a bare letter, as the stomach shows it or in another case. Its accent may be typed separately, and invisible characters are ignored. With anything else attached, such as quotes, a dot or a mark that can't be joined to it, it isn't exactly one letter.
 - The worm grows at most one segment a night, and never dies.
 - Cheer runs from 0 to 10 and starts at 5. A treat adds 2, a loved word 1 and a new segment 1. A loathed word or a clog takes 2, and a day's fast 3. Each night first brings it halfway back to 5.
 - A taste for a word outranks one for its first letter.
@@ -39,4 +41,6 @@
 - A command that changes nothing writes nothing, so it's answered even if saving would fail.
 - If a kept worm's reply can't be printed, the game stops there, so that the worm doesn't move on unseen.
 - A `save` that fails leaves no file, unless the disk also fails to remove it.
+- If a worm's file is removed or renamed during play, the next change writes NAME.worm again. If anything else has been put in its place, that's left alone, and the save fails.
+- A NAME.worm that's a symbolic link isn't followed, and counts as a file that can't be read.
 - `--list` exits with 2 if the folder itself can't be read.
