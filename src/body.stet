@@ -79,6 +79,18 @@ pub fn Body.swallow(edit self, letters: [Char]) {
   @stomach.extend(letters)
 }
 
+pub fn Body.spit(edit self, letter: Char) {
+  claim @stomach == (old @stomach).filter(other => other != letter)
+  claim @segments == old @segments and @craving == old @craving
+  claim @unused_count() <= (old self).unused_count()
+
+  @stomach.retain(other => other != letter)
+
+  // Of the craved letters that it had gathered, only this one can have gone.
+  prove @craving.count(craved => (old @stomach).has(craved))
+    <= @craving.count(craved => @stomach.has(craved)) + @craving.count(other => other == letter)
+}
+
 // Grows the craved segment if the stomach has all of its letters, and returns whether it did.
 pub fn Body.grow(edit self) -> Bool {
   claim result

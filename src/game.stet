@@ -86,6 +86,7 @@ spec fn is_in_range(plots: [Plot], spot: Spot, plot: Plot) -> Bool {
 }
 
 pub type Refusal = no_such_word | already_eaten | clogged | no_bites | too_far(Int)
+pub type SpitRefusal = not_in_stomach | no_steps | irreplaceable
 
 pub table Direction | rows: Int | columns: Int {
   up                | -1        | 0
@@ -477,6 +478,43 @@ fn reactions(word: page.Word, known: Tastes, fed: Body) -> List<Event> {
 
   if fed.is_clogged() { events.push(:clog) }
   events
+}
+
+// Takes every copy of the letter out of the stomach, unless that would leave the worm craving a
+// letter that's gone.
+pub fn Game.spit(edit self, letter: Char) {
+  claim if fails { identical(self, old self) }
+
+  // It's refused for the first of these reasons that's true, and for no other.
+  claim if not (old @body.stomach).has(letter) {
+    fails :not_in_stomach
+  } else if old @steps_left == 0 {
+    fails :no_steps
+  } else if (old @body.craving).has(letter) and not is_left(old @page.plots, letter) {
+    fails :irreplaceable
+  } else {
+    succeeds
+  }
+
+  // It takes one step and every copy of that letter. The other letters keep their order.
+  claim if succeeds { @steps_left == old @steps_left - 1 }
+  claim if succeeds {
+    @body.stomach == (old @body.stomach).filter(other => other != letter)
+  }
+
+  // Nothing else changes.
+  claim identical(self, Game { ..old self, body: @body, steps_left: @steps_left })
+  claim @body.segments == old @body.segments and @body.craving == old @body.craving
+
+  // Making room never clogs a worm, even if it gives up a letter that it had a use for.
+  claim if @body.is_clogged() { (old @body).is_clogged() }
+
+  if not @body.stomach.has(letter) { fail SpitRefusal.not_in_stomach }
+  if @steps_left == 0 { fail SpitRefusal.no_steps }
+  if @body.craving.has(letter) and not has_left(@page, letter) { fail SpitRefusal.irreplaceable }
+
+  @steps_left -= 1
+  @body.spit(letter)
 }
 
 // The worm grows if it can, asks for its next segment, and passes some letters that it can't use.

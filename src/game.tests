@@ -103,6 +103,51 @@ test "a clogged worm won't eat, and a day's fast clears it" {
   expect game.eat("z").at == 1
 }
 
+test "spitting takes every copy of one letter, for a step and no bite" {
+  var game = game_on("banana ban")
+  _ = game.eat("banana")
+  game.spit('a')
+  expect game.body.stomach == "bnn".char_list()
+  expect game.steps_left == 5 and game.bites_left == 2
+  expect game.spit('a') fails :not_in_stomach
+}
+
+test "a clog ends as soon as spitting leaves 14 unused letters" {
+  word = "xxyy" + "z".repeat(15)
+  var game = game_on("{word}\nxy")
+  _ = game.eat(word)
+  game.spit('x')
+  expect game.body.unused_count() == 15 and game.mood() == :queasy
+  expect game.eat("xy") fails :clogged
+
+  // The cheer that the clog took doesn't come back.
+  game.spit('y')
+  expect game.body.unused_count() == 14 and game.mood() == :glum
+  expect game.eat("xy").at == 1
+}
+
+test "a craved letter can be spat out only while the page has more of it, however far off" {
+  var game = game_on("cat" + "\n1".repeat(30) + "\nA")
+  _ = game.eat("cat")
+  expect game.craves() == "act"
+  expect game.spit('t') fails :irreplaceable
+  expect game.steps_left == 6
+  game.spit('a')
+  expect game.body.missing() == ['a'] and game.sleep().new_segment is none
+}
+
+test "a worm on a bare page can spit out all but what it needs to become a moth" {
+  var game = game_on("worms")
+  _ = game.eat("worms")
+  for letter in "worms".chars {
+    game.spit(letter) catch :irreplaceable {}
+  }
+
+  expect game.body.stomach.sorted() == game.body.craving.sorted() and game.steps_left == 4
+  _ = game.sleep()
+  expect game.is_moth()
+}
+
 table Food | text: Str {
   a        | "a"
   the      | "The"
