@@ -1,7 +1,9 @@
 // Reads what the player typed.
+import unicode
 import ./body
 import ./game { Direction }
 import ./layout
+import ./page
 
 // What a worm is saved as.
 pub type Name = Text where 1 <= it.size <= 20 and it.bytes.all(c => c is 'a'..='z' | '0'..='9')
@@ -10,6 +12,7 @@ pub type Command =
   | eat(List<Text>)
   | go(Text)
   | move(Direction, Size)
+  | spit(Char)
   | sniff
   | sleep
   | look
@@ -24,6 +27,7 @@ pub table Mistake | advice: Str {
   eat_what        | "Eat what? Name a word on the page, as in: eat the"
   go_where        | "Go where? Name one word on the page, or say up, down, left or right."
   how_far         | "How far? Give a few steps, as in: down 3"
+  spit_what       | "Spit what? Name one letter, as in: spit e"
 }
 
 pub const help: List<Text> = [
@@ -32,6 +36,7 @@ pub const help: List<Text> = [
   "down [STEPS]  tunnel that way, and likewise up, left and right",
   `go "down"     head for that word, since go down just means down`,
   "sniff         find words with the letters it still needs",
+  "spit LETTER   take every copy of it out of the stomach, for one step",
   "sleep         end the day",
   "look          see today's view again",
   "page          see the whole text",
@@ -43,6 +48,7 @@ pub const help: List<Text> = [
   "The worm grows in its sleep, once it holds every letter it craves.",
   "More than {body.stomach_room} unused letters clog it, and then it won't eat.",
   "It passes a few each night, and all of them after a day's fast.",
+  "It won't spit out a letter it craves if the page has no more of it.",
   "Adjectives are treats, and a happier worm wakes with more steps.",
   "Repeat a word, or a first letter, and it forms a taste for life:",
   "love if it feels fine after that meal, and loathing if it doesn't.",
@@ -65,6 +71,7 @@ pub fn parse(line: Str) -> Command {
       :eat(words)
     }
     "go" | "g" => parse_go(rest)
+    "spit" => :spit(parse_letter(rest) else fail Mistake.spit_what)
     // A name has to be good as it was typed, and not just once a ligature has been tidied away.
     "save" => :save(if line.contains(rest) { parse_name(rest) } else { none })
     else => {
@@ -85,6 +92,13 @@ fn parse_go(typed: Str) -> Command {
   if rest is not none { fail Mistake.go_where }
   [word] = layout.words_in(first) else fail Mistake.go_where
   :go(word)
+}
+
+// Returns the letter as the stomach holds it, or none if there's anything else to be seen.
+fn parse_letter(typed: Str) -> Char? {
+  seen =
+    unicode.nfc(typed).char_list().filter(c => c != ' ' and not unicode.is_default_ignorable(c))
+  if seen is [letter] and unicode.is_letter(letter) { page.small_letter(letter) } else { none }
 }
 
 fn step_count(typed: Str) -> Size {
@@ -127,3 +141,11 @@ expect parse("save {"Z".repeat(20)}") == :save("z".repeat(20))
 
 expect parse("save {each("", "z".repeat(21), "a b", "a.b", "../a", "é", "ﬁn", "\u{212a}")}")
   == :save(none)
+
+expect parse(each("spit e", " SPIT \t E ", "spit e\u{200d}", "spit \u{200e} e")) == :spit('e')
+expect parse("spit {each("é", "É", "E\u{301}")}") == :spit('é')
+expect parse("spit İ") == :spit('i') and parse("spit ς") == :spit('σ')
+
+expect parse(
+  "spit {each("", "ca", "c a", "ee", "3", "e3", "e.", `"e"`, "ﬁ", "q\u{301}", "\u{3164}")}"
+) fails :spit_what

@@ -1,7 +1,9 @@
 // Names words in every script as a player would, and looks at what the worm then eats.
 import random
 import unicode
+import ./commands
 import ./game { Game }
+import ./page { Page }
 import ./play
 
 fn game_on(text: Str) -> Game? { game.hatch(text, random.new(1)) }
@@ -65,6 +67,20 @@ test "a capital has the name and the taste of its small letter" {
       _ = state.says("eat {typed}")
       expect state.body.stomach == other.body.craving
     }
+  }
+}
+
+test "any letter that a stomach can show is the letter that spit takes it for" {
+  for printed in characters_where(c => unicode.is_letter(c)) {
+    for plot in Page("x{printed}").plots {
+      for letter in plot.word.letters { expect commands.parse("spit {letter}") == :spit(letter) }
+    }
+  }
+}
+
+test "spit takes a capital for its small letter" {
+  for capital in characters_where(c => unicode.is_letter(c) and unicode.lower_char(c) != c) {
+    expect commands.parse("spit {capital}") == commands.parse("spit {unicode.lower_char(capital)}")
   }
 }
 

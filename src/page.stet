@@ -77,7 +77,7 @@ fn letters_of(spelling: Str) -> List<Char> {
 }
 
 // Capitals taste the same as small letters. Folding alone would miss İ, and lowering would miss ς.
-fn small_letter(letter: Char) -> Char {
+pub fn small_letter(letter: Char) -> Char {
   claim result == caseless(letter)
 
   unicode.fold_char(unicode.lower_char(letter))

@@ -34,6 +34,14 @@ pub fn answer(edit state: Game, line: Str, kept_as: Name? = none) -> Reply {
     game.is_along(old state.spot, state.spot, direction, steps)
   }
 
+  // An order to spit takes only the letter that it named, and only from the stomach.
+  claim if order is some(:spit(letter)) {
+    (identical(state, old state)
+        or state.body.stomach == (old state.body.stomach).filter(other => other != letter))
+      and state.page == old state.page
+      and state.body.segments == old state.body.segments
+  }
+
   // Asking to save costs nothing.
   claim if order is some(:save(_)) { identical(state, old state) }
 
@@ -42,6 +50,7 @@ pub fn answer(edit state: Game, line: Str, kept_as: Name? = none) -> Reply {
     :eat(words) => feed(edit state, words)
     :go(word) => go_to(edit state, word)
     :move(direction, steps) => tunnel(edit state, state.spot_along(direction, steps))
+    :spit(letter) => spit(edit state, letter)
     :sniff => view.scents(state)
     :sleep => return sleep(edit state)
     :look => view.day(state)
@@ -145,6 +154,18 @@ fn tunnel(edit state: Game, goal: Spot) -> List<Text> {
   rest = game.steps_between(state.spot, goal)
   unfinished = if rest == 0 { "" } else { ", with {rest} still to go" }
   ["The worm tunnels {steps_text(steps)}{unfinished}.", ""] + view.close_up(state)
+}
+
+fn spit(edit state: Game, letter: Char) -> List<Text> {
+  state.spit(letter) catch refusal {
+    return match refusal {
+      :not_in_stomach => ["There's no \"{letter}\" in its stomach."]
+      :no_steps => ["The worm is too tired to spit. Let it sleep."]
+      :irreplaceable => ["The worm craves \"{letter}\", and there's none left on the page."]
+    }
+  }
+
+  ["Ptui! The worm spits out every \"{letter}\".", ""] + view.close_up(state)
 }
 
 fn sleep(edit state: Game) -> Reply {

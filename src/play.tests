@@ -238,3 +238,86 @@ test "go means a direction or one word, and nothing else moves the worm" {
     }
   }
 }
+
+test "spitting is followed by the short view, and help explains it" {
+  var state = game_on(tale_with_directions)
+  _ = state.says("eat the cat")
+  expect state.says("spit t") == """
+    Ptui! The worm spits out every "t".
+
+          ░░░ ░░░ woke up.
+             ~@
+    Worm     ~(o_o)
+    Mood     content. It hums to itself.
+    Craves   (yes), and still needs y s
+    Stomach  [###...........] "heca"
+    Treats   red (2)
+    Today    4 steps and 1 bite left
+    """
+  expect state.says("spit t") == `There's no "t" in its stomach.`
+  expect state.says("help").contains("\nspit LETTER ")
+}
+
+fn Game.refuses(edit self, line: Str, reason: Str) {
+  before = view.day(self)
+  expect @says(line) == reason
+  expect view.day(self) == before
+}
+
+test "a spit's refusals come in order, and cost nothing" {
+  var state = game_on(tale_with_directions)
+  spit_what = "Spit what? Name one letter, as in: spit e"
+  state.refuses("spit t", `There's no "t" in its stomach.`)
+  _ = state.says("eat cat")
+  for line in ["spit", "spit ca", "spit c a", "spit 3"] { state.refuses(line, spit_what) }
+  state.refuses("spit Z", `There's no "z" in its stomach.`)
+
+  for line in ["down 4", "up 1"] { _ = state.says(line) }
+  expect state.says("spit c").ends_with("0 steps and 2 bites left")
+  state.refuses("spit at", spit_what)
+  state.refuses("spit c", `There's no "c" in its stomach.`)
+  state.refuses("spit a", "The worm is too tired to spit. Let it sleep.")
+}
+
+test "a craved letter that's spat out has to be found again" {
+  var state = game_on(tale_with_directions)
+  _ = state.says("eat the woke")
+  expect state.says("SPIT  E").contains("still needs y e s\nStomach  [#####.........] \"thwok\"\n")
+  expect state.says("eat red").contains("still needs y s\nStomach  [#######.......] \"thwokred\"\n")
+}
+
+test "the last of a craved letter is kept, which is the last refusal to be checked" {
+  var state = game_on("bee")
+  _ = state.says("eat bee")
+  state.refuses("spit E", `The worm craves "e", and there's none left on the page.`)
+  _ = state.says("right 6")
+  state.refuses("spit e", "The worm is too tired to spit. Let it sleep.")
+  expect state.says("sleep").contains("Be the moth")
+}
+
+test "a clogged worm can spit until it has room to eat" {
+  var state =
+    game_on("Mississippi possesses\nsassafras, and a red hen\nwho jumps by the quick river.")
+  _ = state.says("eat Mississippi possesses")
+  state.refuses("eat and", `The worm is too clogged to face "and". Let it sleep.`)
+  expect state.says("spit m").contains(`"ississippipossesses" CLOGGED`)
+  expect state.says("spit s").contains("Mood     glum.")
+  expect state.says("eat and").contains("[#############.] \"iiippipoeeand\"\n")
+}
+
+test "a day of spitting is still a fast, and what was spat out isn't passed" {
+  var state = game_on(tale_with_directions)
+  for line in ["eat the cat woke", "sleep", "spit k"] { _ = state.says(line) }
+  expect state.says("sleep").starts_with(
+    "The worm curls up between the lines, unfed.\nIt leaves a little heap of letters: \"oe\".\n"
+  )
+  expect state.mood() == :glum
+}
+
+test "case doesn't matter in spitting, but accents do" {
+  var state = game_on("Été fée Червь\nand the café by the red вечер road")
+  _ = state.says("eat été fée червь")
+  expect state.says("spit É").starts_with(`Ptui! The worm spits out every "é".`)
+  expect state.says("spit Ч").starts_with(`Ptui! The worm spits out every "ч".`)
+  expect state.body.stomach == "tfeервь".char_list()
+}
