@@ -20,7 +20,16 @@ table Way | rows: Int | columns: Int {
   right   | 0         | 6
 }
 
-type Order = eat(Food, Food) | go(Food) | move(Way, Count) | go_along(Way, Count) | sleep | idle
+type Order =
+  | eat(Food, Food)
+  | go(Food)
+  | move(Way, Count)
+  | go_along(Way, Count)
+  | spit(Letter)
+  | sleep
+  | idle
+
+type Letter = a | b | e | i | n | t | z
 type Count = Int where 1 <= it <= 10
 type Line = List<Food> where 1 <= it.size <= 3  // Three always fit on a row.
 
@@ -118,6 +127,16 @@ fn Model.eat(edit self, food: Food) -> Bool {
   true
 }
 
+fn Model.spit(edit self, letter: Char) -> Bool {
+  if not @stomach.has(letter) or @steps == 0 { return false }
+  rest = @stomach.filter(other => other != letter)
+  available = rest + @words.filter(word => not word.is_eaten).flat_map(word => word.food.letters())
+  if not @craving.all(craved => available.has(craved)) { return false }
+  @stomach = rest
+  @steps -= 1
+  true
+}
+
 // Takes the game's new craving, once it has passed the rules for one.
 fn Model.crave(edit self, craving: [Char]) {
   left = @words.filter(word => not word.is_eaten)
@@ -184,6 +203,11 @@ fn obey(edit state: Game, edit model: Model, order: Order) {
         (model.row + way.rows * count).clamp(0, model.height - 1),
         (model.column + way.columns * count).clamp(-2, 59),
       )
+    }
+    :spit(letter) => {
+      reply = state.says("spit {letter.name}")
+      has_spat = model.spit(letter.name.char_list()[0])
+      expect reply[0].starts_with("Ptui!") == has_spat
     }
     :sleep => {
       _ = state.says("sleep")
@@ -252,4 +276,19 @@ test "the game agrees with the model through a long life" {
 
   model = play_both(lines, orders, seed)
   expect model.segments.size >= 10 and model.tastes.size >= 5
+}
+
+test "the game agrees with the model when a worm spits all the way to a bare page" {
+  seed = each(0..8)
+  var rng = random.new(seed), orders = List<Order>()
+  lines = List.filled_by(5, _ => Line(List.filled_by(3, _ => Food.all[rng.below(6)])))
+  for _ in 0..20 {
+    for food in Food.all {
+      orders.extend([:eat(food, food), :spit(Letter.all[rng.below(7)])])
+    }
+
+    orders.push(:sleep)
+  }
+
+  expect play_both(lines, orders, seed).words.all(word => word.is_eaten)
 }
