@@ -154,6 +154,7 @@ table Pasted     | text: Str    | role: Role {
   dots           | ".."         | :text
   dot_and_word   | ". so"       | :text
   sleep          | "sleep"      | :text
+  spit           | "spit e"     | :text
   quit           | "quit"       | :text
 }
 

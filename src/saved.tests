@@ -50,13 +50,30 @@ test "a worm that the first version saved still opens" {
     == ["      ░░ ░░ ░░ ox ░░░ ░░░░", "              ~~@", "", "Worm     ~(xéc)(^_^)"]
 }
 
-type Order = eat | go | sleep | up | down | left | right | sniff | worm | page
+// What the last version without spit wrote, for a worm that had eaten "The cat".
+const before_spit = """
+  VGhlIFBldCBCb29rd29ybQqCToXY84miDT8hYSzfohqtssUny3jVwd5kH0UkM+SC9ovnH4ktoyzV
+  OW2MHybLGJ5KfwsVH51Tatbb8zxHBQGDkWvugZKyRnRoZWNhdGBDcHV3SQEBAAAAAAAAAAEFgt8n
+  dVkEAIKUFFLYaMFlg0N0aGUBwcY2GHQBwWWDQ2NhdAHBxjYYYwFgWCNUaGUgY2F0IHdva2UgdXAu
+  Ckl0IHNhdyBhIHJlZCBoZW4uCs7G2WM=
+  """
+
+test "a worm that was saved before there was spit can spit, and be saved again" {
+  contents = codec.from_base64(before_spit) else panic("it's base64")
+  var worm = decode(contents) else panic("the worm didn't come back")
+  expect play.answer(edit worm.state, "spit t").lines[0] == `Ptui! The worm spits out every "t".`
+  again = decode(encode(worm)) else panic("the worm didn't come back")
+  expect again.state.body.stomach == "heca".char_list()
+}
+
+type Order = eat | go | sleep | up | down | left | right | sniff | worm | page | spit
 
 fn Order.typed(self, state: Game) -> Text {
   if self is :eat | :go and game.nearest_where(state.page, state.spot, _ => true) is some(at) {
     return "{@name} \"{state.page.plots[at].word.spelling}\""
   }
 
+  if self is :spit and state.body.stomach.last() is some(letter) { return "spit {letter}" }
   @name
 }
 
@@ -81,7 +98,7 @@ test "leaving and coming back changes no reply through a long life" {
   var rng = random.new(seed), orders = List<Order>()
   worm = worm_on(story.generate(edit rng), seed) else panic("a story has words")
   for _ in 0..50 {
-    orders.extend([:go, :eat, :eat, Order.all[rng.below(10)], :eat, :sleep])
+    orders.extend([:go, :eat, :eat, Order.all[rng.below(11)], :eat, :sleep])
   }
 
   state = play_both(worm, orders)

@@ -124,6 +124,21 @@ test "a worm comes back as it was, without its text, and so does a copy" with sc
   })
 }
 
+test "a kept worm is saved after it spits" with scenarios {
+  with_tool(() => {
+    first = start_command(hatching)
+    tell(first, "save pip\neat the cat\nspit t\n", "Ptui!")
+    first.signal(:kill)
+
+    shown = run_command("--worm pip", input: "spit t\nspit a\nquit\n").stdout
+    expect shown.contains(
+      "\"heca\"\nTreats   red (2)\nToday    4 steps and 1 bite left\n\n"
+        + "There's no \"t\" in its stomach.\n\nPtui! The worm spits out every \"a\".\n\n"
+    )
+    expect shown.contains("\"hec\"\nTreats   red (2)\nToday    3 steps and 1 bite left\n\n")
+  })
+}
+
 fn save_ash() -> CommandResult {
   run_command("--seed 1", input: "save the cat\n.\nsave ash\neat save the cat\n")
 }

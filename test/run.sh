@@ -29,3 +29,8 @@ head -c 1000000 /dev/zero | tr '\0' z > word
   "$PROGRAM" > out
 grep -qF 'too clogged to face "z"' out
 grep -qxF 'It ate 2 words and grew 3 segments.' out
+
+# Or until it spits them out.
+{ cat word; printf '\nz\n.\neat '; cat word; printf '\nspit z\neat z\nsleep\n'; } | "$PROGRAM" > out
+grep -qxF 'Ptui! The worm spits out every "z".' out
+grep -qxF 'It ate 2 words and grew 1 segment.' out
