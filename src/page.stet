@@ -178,6 +178,8 @@ pub fn Page.new(text: Str) -> Page {
       invariant rows.flat_map(done => words_among(done)) + words_among(pieces)
         == range_list(0, plots.size)
       invariant every i, done in rows { is_placed(done, i, plots) }
+
+      // Adding this row's words leaves the finished rows standing for their tokens.
       invariant every i, done in rows { stands_for(done, typeset[i], plots) }
       invariant is_placed(pieces, row, plots) and stands_for(pieces, tokens[..at], plots)
       invariant column == pieces.sum(piece => columns_of(piece, plots))
