@@ -1,0 +1,132 @@
+// Comes back to worms that were saved before the rules for setting a page changed. Players have
+// such files, so keep these as they are.
+import codec
+import server/scenarios { run_command }
+import ./game
+import ./main
+import ./play
+import ./saved { Worm }
+
+const apostrophes = """
+  VGhlIFBldCBCb29rd29ybQqCToXY84miDT8hYSzfohqtssUny3jVwd5kHyK1moKuXWIpHyswLDRd
+  FILdH6ZjU8mn8C4fH6uYb84jDLWNBQKDkWvugZKyRWhhd2FpYENrZXJNAAAAAAAAAAEAAAAAAAEF
+  gt8ndVkAAYKUFFLYZMFlg0VoYXdhaQHBxjYYaAFgWDlJdOKAmHMgbGF0ZS4gSXQncyBkYXJrLCBp
+  dCBpcy4KSGF3YWnigJhpIGFuZCBpdOKAmHMgZmFyLgrwx5Z6
+  """
+
+const chinese = """
+  VGhlIFBldCBCb29rd29ybQqCToXY84miDT8hYSzfohqtssUny3jVwd5kHyzs2R19/L+eH1YniUO2
+  QB1JH/ec0JST27f4H6pDvKk+upGVBQKDkWvugZKy6QGZW2DpA5lbKVkqbVhGAAAAAAAAAAAAAAAA
+  AAAAAAAAAAAAAAAAAAAAAAAAAAAAAAAAAAAAAAAAAAAAAAAAAAAAAAAAAAAAAAAAAAAAAAAAAAAB
+  AAECgt8ndVkGA4KUFFLYZMFlg0PlrpkBwcY2GZlbAWBY1OWkqeWcsOeOhOm7hOWuh+Wumea0quWk
+  qeWcsOeOhOm7hOWuh+Wumea0quWkqeWcsOeOhOm7hOWuh+Wumea0quWkqeWcsOeOhOm7hOWuh+Wu
+  mea0quWkqeWcsOeOhOm7hOWuh+Wumea0qgrlpKnlnLDnjoTpu4TlroflrpnmtKrlpKnlnLDnjoTp
+  u4TlroflrpnmtKrlpKnlnLDnjoTpu4TlroflrpnmtKrlpKnlnLDnjoTpu4TlroflrpnmtKrlpKnl
+  nLDnjoTpu4TlroflrpnmtKoKWY+Xkg==
+  """
+
+const ligatures = """
+  VGhlIFBldCBCb29rd29ybQqCToXY84miDT8hYSzfohqtssUny3jVwd5kH+Nf/kliR77qH7i3DouX
+  WFxGHytShbIlBEFAHx5vGygSQ8twBQKDkWvugZKy6QIzAXMAYOkDMwFpAPz+RQEAAAAAAQaC3yd1
+  WQAAgpQUUthkwWWDQ8SzcwHBxjYZMwEBYFgZxLNzIO+sgW4gaWpzIMSzcyDYs++7vNmFCv67WVQ=
+  """
+
+const marks = """
+  VGhlIFBldCBCb29rd29ybQqCToXY84miDT8hYSzfohqtssUny3jVwd5kH6FAjQCfsUpPH6G7G6AS
+  248HH1bcH+M7KtgBHywXT73wlnrWBQKDkWvugZKyQmhhYOkDaABlAN0FRgEAAAAAAAEGgt8ndVkA
+  AIKUFFLYZMFlg0RozLFhAcHGNhhoAWBYJkjMsWEg4bqWYSBIzLFhIGXNj8yBIGXNj8yBCtec1rfN
+  j9a0150K1V7yBQ==
+  """
+
+fn contents_of(file: Str) -> List<u8> { codec.from_base64(file) else panic("it's base64") }
+
+fn open(file: Str) -> Worm {
+  saved.decode(contents_of(file)) else panic("it didn't come back")
+}
+
+// Saves and opens the worm after each line, as if each had a sitting of its own.
+fn says(edit worm: Worm, line: Str) -> List<Text> {
+  lines = play.answer(edit worm.state, line).lines
+  worm = saved.decode(saved.encode(worm)) else panic("it didn't come back")
+  lines
+}
+
+// The lines of the day's view that show the page, the worm's place and its letters.
+fn as_left(file: Str) -> List<Text> {
+  var worm = open(file)
+  says(edit worm, "look")
+    .filter(line => ["==", " ", "Craves", "Stomach"].any(start => line.starts_with(start)))
+    .map(line => Text(line.trim_prefix("      ").trim_chars("=")))
+}
+
+test "an old worm has its page, holes, place and letters as they were left" {
+  expect as_left(apostrophes) == [
+    " Day 1 == 12 of 13 words left ",
+    "It‘s late. It's dark, it is.",
+    "░░░░░‘i and it‘s far.",
+    "     ~@",
+    "Craves   (ker), and still needs k e r",
+    `Stomach  [#####.........] "hawai"`,
+  ]
+
+  expect as_left(chinese) == [
+    " Day 1 == 69 of 70 words left ",
+    "天地玄黄宇宙洪".repeat(4) + "天地",
+    "玄黄宇宙洪",
+    "天地玄黄宇宙洪".repeat(4) + "天地",
+    "玄黄宇░░洪",
+    "     ~@",
+    "Craves   (宙天洪), and still needs 天 洪",
+    `Stomach  [..............] "宙"`,
+  ]
+
+  expect as_left(ligatures) == [
+    " Day 1 == 4 of 5 words left ",
+    "░░ fin ijs ĳs \u{633}\u{fefc}\u{645}",
+    "     ~@",
+    "Craves   (ĳi\u{fefc}), and still needs i \u{fefc}",
+    `Stomach  [#.............] "ĳs"`,
+  ]
+
+  expect as_left(marks) == [
+    " Day 1 == 5 of 6 words left ",
+    "░░ ẖa H\u{331}a e\u{34f}\u{301} e\u{34f}\u{301}",
+    "     ~@",
+    "\u{5dc}\u{5b7}\u{34f}\u{5b4}\u{5dd}",
+    "Craves   (he\u{5dd}), and still needs e \u{5dd}",
+    `Stomach  [#.............] "ha"`,
+  ]
+}
+
+test "an old worm meets its craving and becomes a moth, with each word typed as it's shown" {
+  var worm = open(each(apostrophes, chinese, ligatures, marks))
+  craving = copy worm.state.body.craving
+  for _ in 0..80 {
+    if worm.state.is_moth() { break }
+    for _ in 0..3 {
+      at = game.nearest_where(worm.state.page, worm.state.spot, _ => true) else break
+      shown = worm.state.page.plots[at].shown()
+      for verb in ["go", "eat"] { _ = says(edit worm, "{verb} {shown}") }
+    }
+
+    _ = says(edit worm, "sleep")
+  }
+
+  expect worm.state.is_moth() and worm.state.body.segments[0] == craving
+}
+
+test "an old worm can spit out a ligature that it ate" {
+  var worm = open(ligatures)
+  expect says(edit worm, "spit Ĳ")[0] == `Ptui! The worm spits out every "ĳ".`
+}
+
+test "an old worm's file isn't written until the worm changes" with scenarios {
+  scenarios.run(main.main, autostart: false, () => {
+    scenarios.write_file("pip.worm", contents_of(apostrophes))
+    expect run_command("--worm pip", input: "look\nsniff\neat owl\nquit\n").exit_code == 0
+    expect scenarios.read_file_bytes("pip.worm") == contents_of(apostrophes)
+
+    expect run_command("--worm pip", input: "eat and\nlook\n").exit_code == 0
+    expect run_command("--worm pip").stdout.contains("\n      ░░░░░‘i ░░░ it‘s far.\n")
+  })
+}
