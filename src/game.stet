@@ -1,7 +1,7 @@
 // A worm's days on its page: tunneling, eating and sleeping.
 import random
 import ./body { Body }
-import ./layout
+import ./layout { Edition }
 import ./mood { Cheer, Event, Mood }
 import ./page { Page, Plot, Spot }
 import ./tastes { Flavor, Taste, Tastes }
@@ -135,12 +135,12 @@ pub fn steps_between(from: Spot, to: Spot) -> Int {
 }
 
 // Returns none if the text has no words.
-pub fn hatch(text: Str, take rng: random.Rng) -> Game? {
+pub fn hatch(text: Str, take rng: random.Rng, edition: Edition = layout.newest) -> Game? {
   claim if result is some(game) {
     every letter in game.body.craving { is_scented(game.page.plots, game.spot, letter) }
   }
 
-  fresh = Page(text)
+  fresh = Page(text, edition)
   first = try fresh.plots.first()
   spot = Spot { row: first.word.spot.row, column: margin }
   var body = Body()
@@ -169,6 +169,7 @@ pub data Progress {
   bites_left: Size,
   cheer: Cheer,
   rng: random.Rng,
+  edition: Edition = :first,  // The files of first-edition worms may not say.
 }
 
 pub fn Game.progress(self) -> Progress {
@@ -182,13 +183,15 @@ pub fn Game.progress(self) -> Progress {
     bites_left: @bites_left,
     cheer: @cheer,
     rng: @rng,
+    edition: @page.edition,
   }
 }
 
 // Returns none if the progress doesn't fit the text, or breaks one of the game's rules.
 pub fn resume(text: Str, take progress: Progress) -> Game? {
-  Progress { is_eaten, body, tastes, spot, day, steps_left, bites_left, cheer, rng } = take progress
-  home = try page_with_holes(text, is_eaten)
+  Progress { is_eaten, body, tastes, spot, day, steps_left, bites_left, cheer, rng, edition } =
+    take progress
+  home = try page_with_holes(text, edition, is_eaten)
   if not (0 <= spot.row < home.rows.size and margin <= spot.column < layout.page_width) {
     return none
   }
@@ -200,18 +203,18 @@ pub fn resume(text: Str, take progress: Progress) -> Game? {
 
 // A game's text and its progress give back all of it.
 pub proof fn resumes_unchanged(text: Str, state: Game) {
-  require page.only_loses_words(Page(text), state.page) and state.is_on_page()
+  require page.only_loses_words(Page(text, state.page.edition), state.page) and state.is_on_page()
   claim resume(text, state.progress()) is some(resumed) and identical(resumed, state)
 }
 
-fn page_with_holes(text: Str, is_eaten: [Bool]) -> Page? {
-  claim (result is not none) == (is_eaten.size == Page(text).plots.size)
+fn page_with_holes(text: Str, edition: Edition, is_eaten: [Bool]) -> Page? {
+  claim (result is not none) == (is_eaten.size == Page(text, edition).plots.size)
   claim if result is some(holey) {
-    page.only_loses_words(Page(text), holey)
+    page.only_loses_words(Page(text, edition), holey)
       and every at, plot in holey.plots { plot.is_eaten == is_eaten[at] }
   }
 
-  var home = Page(text)
+  var home = Page(text, edition)
   if is_eaten.size != home.plots.size { return none }
   for at in 0..is_eaten.size {
     if is_eaten[at] { home.eat(at) }

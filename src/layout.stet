@@ -4,6 +4,13 @@ import unicode/wrapping
 
 pub const page_width = 60
 
+// The rules that a page is set and read by. A saved worm's page is set again from its text, and its
+// holes and letters only fit the edition that it hatched on. So a change to the rules needs a new
+// edition, and has to leave the earlier ones as they are.
+pub type Edition = first | second
+
+pub const newest: Edition = :second
+
 // A word, or a run of the spaces, digits and punctuation between words.
 pub type Token { pub readonly text: Text, pub readonly is_word: Bool }
   claim if @is_word { has_letter(@text) }

@@ -1,6 +1,6 @@
 // The text that the worm lives in. The only thing that can happen to it is that a word is eaten.
 import unicode
-import ./layout
+import ./layout { Edition }
 
 pub const hole_mark = "░"
 
@@ -103,6 +103,7 @@ pub type Piece = gap(Text) | word(Size)
 pub type Page {
   pub readonly plots: List<Plot>,  // In reading order.
   pub readonly rows: List<List<Piece>>,
+  pub readonly edition: Edition,
 }
   // An eaten word never returns, and nothing else about the text ever changes.
   claim every method { only_loses_words(old self, self) }
@@ -150,13 +151,15 @@ spec fn picture_of(piece: Piece, plots: [Plot]) -> [u8] {
 
 pub spec fn only_loses_words(before: Page, after: Page) -> Bool {
   after.rows == before.rows
+    and after.edition == before.edition
     and after.plots.size == before.plots.size
     and every at, plot in before.plots {
       after.plots[at].word == plot.word and (after.plots[at].is_eaten or not plot.is_eaten)
     }
 }
 
-pub fn Page.new(text: Str) -> Page {
+pub fn Page.new(text: Str, edition: Edition = layout.newest) -> Page {
+  claim result.edition == edition
   claim every plot in result.plots { not plot.is_eaten }
 
   // The page has just the words and gaps that the text was set in.
@@ -205,7 +208,7 @@ pub fn Page.new(text: Str) -> Page {
     rows.push(pieces)
   }
 
-  Page { plots, rows }
+  Page { plots, rows, edition }
 }
 
 spec fn stands_for(pieces: [Piece], tokens: [layout.Token], plots: [Plot]) -> Bool {

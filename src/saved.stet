@@ -6,7 +6,7 @@ import ./game { Game, Progress }
 pub const signature = "The Pet Bookworm\n"
 const checksum_bytes = 4
 
-// The page is set again from the text, so a change to how that's done needs a new version here.
+// The page is set again from the text, by the rules of the edition that the progress names.
 data Saved { text: Text, progress: Progress }
 
 Saved is Bytes { is_saved = true }

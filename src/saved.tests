@@ -1,14 +1,15 @@
 import codec
 import random
+import ./layout { Edition }
 import ./play
 import ./story
 
-fn worm_on(text: Str, seed: Int = 1) -> Worm? {
-  Worm { text, state: try game.hatch(text, random.new(seed)) }
+fn worm_on(text: Str, seed: Int = 1, edition: Edition = layout.newest) -> Worm? {
+  Worm { text, state: try game.hatch(text, random.new(seed), edition) }
 }
 
-fn fed_worm() -> Worm {
-  var worm = worm_on("ox ox ox ox red café\n") else panic("the text has words")
+fn fed_worm(edition: Edition = layout.newest) -> Worm {
+  var worm = worm_on("ox ox ox ox red café\n", edition: edition) else panic("the text has words")
   for line in ["eat ox ox ox", "sleep", "eat red café", "sleep", "left"] {
     _ = play.answer(edit worm.state, line)
   }
@@ -30,6 +31,11 @@ test "a file that's cut short, added to or changed in any byte is refused" {
   }
 }
 
+test "a worm keeps the edition that it hatched on" {
+  edition = each(Edition.all)
+  expect decode(encode(fed_worm(edition)))?.state.page.edition == edition
+}
+
 test "a checksum alone doesn't make a saved game" (payload: List<u8>) {
   expect decode(seal(payload)) is none
 }
@@ -45,7 +51,7 @@ const first_version = """
 test "a worm that the first version saved still opens" {
   contents = codec.from_base64(first_version) else panic("it's base64")
   worm = decode(contents) else panic("the worm didn't come back")
-  expect encode(worm) == encode(fed_worm())
+  expect encode(worm) == encode(fed_worm(:first))
   expect play.reopening(worm.state)[4..8]
     == ["      ░░ ░░ ░░ ox ░░░ ░░░░", "              ~~@", "", "Worm     ~(xéc)(^_^)"]
 }

@@ -10,7 +10,13 @@ import ./commands { Name }
 import ./saved { Worm }
 
 // A game's hold on its worm's file.
-pub type Hold { pub readonly name: Name, file: io.File, contents: List<u8> }
+pub type Hold {
+  pub readonly name: Name,
+  file: io.File,
+  contents: List<u8>,
+  // What saving that worm would write. An older game wrote other bytes for it.
+  unchanged: List<u8>,
+}
 
 pub table Problem | message: LogLine {
   damaged         | "isn't a saved game, or is damaged"
@@ -42,7 +48,8 @@ pub fn open(name: Name) -> (Worm, Hold?) {
   in_use = Refused { name, problem: :in_use }
   file.lock(0s) catch io.Error { reason: :busy, .. } { fail in_use }
   if not has_name(file, path_of(name)) { fail in_use }
-  (worm, Hold { name, file, contents })
+  hold = Hold { name, file, contents, unchanged: saved.encode(worm) }
+  (worm, hold)
 }
 
 // A pipe might never end, and a link would make two names for one worm.
@@ -74,7 +81,7 @@ pub fn create(name: Name, worm: Worm) -> Hold {
   path = path_of(name)
   if io.exists(path) { fail io.error(path, :exists) }
   contents = saved.encode(worm)
-  Hold { name, file: write_new(path, contents), contents }
+  Hold { name, file: write_new(path, contents), contents, unchanged: contents }
 }
 
 // Writes nothing if the worm hasn't changed. Fails with :changed if someone has changed its file.
@@ -83,10 +90,11 @@ pub fn Hold.save(edit self, worm: Worm) {
   claim before Disk.publish(_, _, _) { io.File.lock returned _ and io.File.sync returned _ }
 
   contents = saved.encode(worm)
-  if contents == @contents { return }
+  if contents == @unchanged { return }
   path = path_of(@name)
   @file = if io.exists(path) { @write_over(path, contents) } else { write_new(path, contents) }
   @contents = contents
+  @unchanged = contents
 }
 
 fn write_new(path: Path, contents: [u8]) -> io.File {
