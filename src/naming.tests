@@ -105,3 +105,26 @@ test "typing a row as it looks eats all of it, whatever is hidden there" {
     expect state.body.stomach == "its葛".char_list() and state.page.words_left() == 0
   }
 }
+
+fn game_with_words(text: Str) -> Game { game_on(text) else panic("the text has words") }
+
+test "an apostrophe that's typed curling the wrong way doesn't split its word" {
+  var state = game_with_words("It's late, and it is dark.\n")
+  expect state.says("eat it‘s")[..3]
+    == [`The worm tunnels 1 step and eats "It's".`, "", "      ░░░░ late, and it is dark."]
+  expect state.steps_left == 6 and state.bites_left == 2
+}
+
+test "on the page, ‘ is an apostrophe inside a word, and punctuation elsewhere" {
+  var state = game_with_words("It‘s late, ‘and’ dark in Hawai‘i.\n")
+  expect state.says("eat s") == [`There's no "s" on this page.`]
+  expect state.says("eat it's and hawai’i")[..5] == [
+    `The worm tunnels 1 step and eats "It‘s".`,
+    `The worm tunnels 2 steps and eats "and".`,
+    `The worm tunnels 3 steps and eats "Hawai‘i".`,
+    "",
+    "      ░░░░ late, ‘░░░’ dark in ░░░░░░░.",
+  ]
+
+  expect state.body.stomach == "itsandhawaii".char_list()
+}
