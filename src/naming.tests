@@ -128,3 +128,40 @@ test "on the page, ‘ is an apostrophe inside a word, and punctuation elsewhere
 
   expect state.body.stomach == "itsandhawaii".char_list()
 }
+
+table Apostrophe | text: Str {
+  straight       | "'"
+  closing        | "’"
+  opening        | "‘"
+}
+
+// What an apostrophe may stand beside.
+table Neighbor | text: Str {
+  nothing      | ""
+  word         | "It"
+  marked       | "q\u{301}"
+  chinese      | "书"
+  space        | " "
+  digit        | "1"
+  joiner       | "\u{200d}"
+}
+
+fn names_and_spots(text: Str) -> List<(Text, page.Spot)> {
+  Page(text).plots.map(plot => (plot.word.name, plot.word.spot))
+}
+
+test "an apostrophe's shape changes no word, on the page or typed" (
+  scraps: List<(Neighbor, Apostrophe, Neighbor)>,
+) {
+  straight = scraps.map(((before, _, after)) => before.text + "'" + after.text).join("")
+  curled = scraps.map(((before, mark, after)) => before.text + mark.text + after.text).join("")
+  expect names_and_spots(curled) == names_and_spots(straight)
+
+  for text in [straight, curled] {
+    var one = game_on(text) else continue
+    var other = copy one
+    _ = one.says("eat {straight}")
+    _ = other.says("eat {curled}")
+    expect one.page.plots == other.page.plots and one.body == other.body
+  }
+}

@@ -30,7 +30,7 @@ pub spec fn plain_form(spelling: Str) -> [u8] {
       "{caseless(c)}".bytes
     } else if unicode.is_default_ignorable(c) {
       []
-    } else if c == '’' {
+    } else if c is '‘' | '’' {
       "'".bytes
     } else {
       "{c}".bytes
