@@ -1,7 +1,7 @@
 # Notes
 
 ## Open questions
-- What should `spit` do with a letter that the worm craves, when no uneaten word has it? The ticket would spit it out, and leave the worm waiting for good, against rule 4. So it's refused at no cost, after the ticket's three refusals: `The worm craves "e", and there's none left on the page.` A new craving would be another answer, but spitting would then change more than the stomach, and a worm on a bare page could be left with nothing to grow from.
+None.
 
 ## Rules that must always hold
 1. An eaten word leaves a hole of exactly the same length, and the rest of the page stays as it was.
@@ -10,7 +10,7 @@
 4. A new segment asks only for letters that are still in the text or the stomach, and my worm is never left waiting for a letter that's gone. It always craves something while words are left.
 5. In a day, my worm tunnels only a short way and eats only a few words. An order that it refuses costs nothing.
 6. Once a taste has formed, it lasts.
-7. My worm eats the word that I named, and refuses only when that word is missing or too far, or it's clogged or full.
+7. My worm eats the word that I named, whatever its case, the shape of its apostrophes or its invisible characters. It refuses only when that word is missing or too far, or it's clogged or full. All copies of a word feed it the same letters.
 8. A worm with all of its letters grows that night, and never loses a segment. A day's fast clears any clog.
 9. An order to go in a direction moves my worm only that way, and no further than I said.
 10. Every word that I paste before the paste ends is on the page, or I'm warned, and none is taken for a command.
@@ -19,9 +19,10 @@
 13. Saving never overwrites another worm or any other file, and two games never play the same worm at once.
 14. Spitting takes only the letter that I named, and only from the stomach. The page and the segments stay as they were.
 15. A worm that I saved before there was `spit` still comes back, and can spit.
+16. A worm that I saved under earlier rules for setting a page comes back with its page, holes, place and letters as I left them. Each word that's left can still be eaten by typing it as shown, so it can still become a moth.
 
 ## Other rules
-- A word is a run of letters in any script, with its accents and inner apostrophes. Hyphens and digits split words and can't be eaten. Each Chinese character is a word, with any marks that follow it. An invisible character, such as a joiner, neither splits a word nor has to be typed.
+- A word is a run of letters in any script, with its accents and inner apostrophes. Those are ', ’ and ‘, which all name the same word, and the page keeps the one that was pasted. Hyphens and digits split words and can't be eaten. Each Chinese character is a word, with any marks that follow it. An invisible character, such as a joiner, neither splits a word nor has to be typed.
 - A word's length is its columns on the screen. A Chinese character leaves two hole marks, and a combining accent leaves none.
 - Case doesn't matter, in letters or in naming a word, but accents do: é isn't e. Likewise, ß isn't ss. The apostrophe ʼ (U+02BC) is a letter, as Unicode has it. A mark that can't be joined to its letter, such as a Hindi vowel sign, has to be typed but isn't food.
 - The page is 60 columns wide. A paragraph keeps its lines if they all fit, and is otherwise filled again. A longer word sticks out. Runs of spaces or blank lines become one, and control characters and soft hyphens are dropped. A ligature such as ﬁ is set as its separate letters, and a zero-width space or a Hangul filler as a plain space. A line in which a letter would merge with an emoji, as in ℹ🏽, gets zero-width spaces to keep them apart.
@@ -33,11 +34,13 @@
 - After `go`, a direction in any case means just what it would alone. With anything attached, as in `go down.`, it's a word. Any other `go` that's followed by more than one thing, parted by spaces, is refused. `eat` takes only words, and ignores digits and punctuation, so `eat up` eats "up".
 - A craving has 3 different letters, and one more for every 3 segments, up to 6. It's drawn from the stomach and from words at most 4 steps beyond the nearest one, and is shorter if those have too few letters. It stays until it's met, and one of each of its letters is kept in the stomach overnight.
 - `spit` takes a bare letter, as the stomach shows it or in another case. Its accent may be typed separately, and invisible characters are ignored. With anything else attached, such as quotes, a dot or a mark that can't be joined to it, it isn't exactly one letter.
+- Spitting a craved letter that the page has no more of is refused at no cost: `The worm craves "e", and there's none left on the page.`
 - The worm grows at most one segment a night, and never dies.
 - Cheer runs from 0 to 10 and starts at 5. A treat adds 2, a loved word 1 and a new segment 1. A loathed word or a clog takes 2, and a day's fast 3. Each night first brings it halfway back to 5.
 - A taste for a word outranks one for its first letter.
 - A day's view shows at most 19 lines of the text, the stomach's newest 30 letters and the 4 nearest treats.
 - An empty line means `look`. `e`, `g`, `s`, `z`, `?` and `q` are short for `eat`, `go`, `sniff`, `sleep`, `help` and `quit`, and `exit` quits too.
+- A worm that hatched on the first edition of these rules keeps its words for life. There, ‘ splits a word, so `eat it‘s` may take two bites, for "It" and "s".
 - A command that changes nothing writes nothing, so it's answered even if saving would fail.
 - If a kept worm's reply can't be printed, the game stops there, so that the worm doesn't move on unseen.
 - A `save` that fails leaves no file, unless the disk also fails to remove it.

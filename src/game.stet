@@ -443,7 +443,15 @@ pub fn Game.eat(edit self, spelling: Str) -> Meal {
       and @body.stomach == old @body.stomach + plot.word.letters
   }
 
-  at = @find(spelling)
+  @eat_at(@find(spelling))
+}
+
+// Tunnels to the word at this position in the page's plots, and eats it.
+pub fn Game.eat_at(edit self, at: Size) -> Meal {
+  require at < @page.plots.size and not @page.plots[at].is_eaten
+  claim if fails { identical(self, old self) }
+  claim @day == old @day
+
   steps = @steps_to(at)
   if @body.is_clogged() { fail Refusal.clogged }
   if @bites_left == 0 { fail Refusal.no_bites }

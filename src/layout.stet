@@ -18,7 +18,7 @@ pub type Token { pub readonly text: Text, pub readonly is_word: Bool }
 pub spec fn has_letter(text: Str) -> Bool { text.chars.remaining().any(c => unicode.is_letter(c)) }
 
 // Returns the page's rows, with an empty one between paragraphs.
-pub fn typeset(text: Str) -> List<List<Token>> {
+pub fn typeset(text: Str, edition: Edition = newest) -> List<List<Token>> {
   // Accents are joined to their letters last, since tidying can bring them together.
   lines =
     text.replace("\r\n", "\n").replace("\r", "\n").lines().map(line => unicode.nfc(tidy(line)))
@@ -26,7 +26,7 @@ pub fn typeset(text: Str) -> List<List<Token>> {
   for paragraph in lines.split_where(line => line.is_empty()) {
     if paragraph.is_empty() { continue }
     if not rows.is_empty() { rows.push([]) }
-    for line in reflow(paragraph) { rows.append(break_to_fit(kept_apart(line))) }
+    for line in reflow(paragraph) { rows.append(break_to_fit(kept_apart(line, edition))) }
   }
 
   rows
@@ -58,9 +58,9 @@ fn is_blank(c: Char) -> Bool {
     or (unicode.is_default_ignorable(c) and (unicode.char_width(c) > 0 or unicode.is_letter(c)))
 }
 
-// Finds the words in a line that the player typed, just as they're found on the page.
+// Finds the words in a line that the player typed, just as they're found on a new page.
 pub fn words_in(line: Str) -> List<Text> {
-  tokens_of(unicode.nfc(line)).filter(token => token.is_word).map(token => token.text)
+  tokens_of(unicode.nfc(line), newest).filter(token => token.is_word).map(token => token.text)
 }
 
 // A paragraph whose lines all fit keeps them, since it may be a poem.
@@ -75,8 +75,8 @@ pub fn wrap(text: Str, width: Int) -> List<Text> {
 
 // A few letters merge with an emoji beside them into one picture, and the row would shift when they
 // were eaten. Zero-width spaces keep such a line's tokens apart.
-fn kept_apart(line: Str) -> List<Token> {
-  var tokens = tokens_of(line)
+fn kept_apart(line: Str, edition: Edition) -> List<Token> {
+  var tokens = tokens_of(line, edition)
   if line.is_ascii() { return tokens }
   if tokens.sum(token => unicode.display_width(token.text)) != unicode.display_width(line) {
     for edit token in tokens {
@@ -105,7 +105,7 @@ fn break_to_fit(take tokens: List<Token>) -> List<List<Token>> {
   rows
 }
 
-fn tokens_of(line: Str) -> List<Token> {
+fn tokens_of(line: Str, edition: Edition) -> List<Token> {
   chars = line.char_list()
   var tokens = List<Token>(), at = 0
   while at < chars.size {
@@ -116,7 +116,7 @@ fn tokens_of(line: Str) -> List<Token> {
       text.push_char(chars[at])
       at += 1
       if at == chars.size { break }
-      if is_word and not continues_word(first, chars, at) { break }
+      if is_word and not continues_word(first, chars, at, edition) { break }
       if not is_word and starts_word(chars[at]) { break }
     }
 
@@ -131,7 +131,7 @@ fn starts_word(c: Char) -> Bool { unicode.is_letter(c) and unicode.char_width(c)
 // Chinese has no spaces, so each of its characters counts as a word.
 fn stands_alone(c: Char) -> Bool { unicode.script(c) is :han }
 
-fn continues_word(first: Char, chars: [Char], at: Int) -> Bool {
+fn continues_word(first: Char, chars: [Char], at: Int, edition: Edition) -> Bool {
   c = chars[at]
   if unicode.category(c) is :nonspacing_mark | :spacing_mark | :enclosing_mark { return true }
 
@@ -140,7 +140,7 @@ fn continues_word(first: Char, chars: [Char], at: Int) -> Bool {
   if stands_alone(first) { return false }
 
   // An apostrophe belongs to a word only if the word goes on after it.
-  next = if c is '\'' | '’' {
+  next = if c is '\'' | '’' or (c == '‘' and edition is not :first) {
     chars[at + 1..].first_where(later => not unicode.is_default_ignorable(later))
   } else {
     c

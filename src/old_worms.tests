@@ -1,9 +1,11 @@
 // Comes back to worms that were saved before the rules for setting a page changed. Players have
 // such files, so keep these as they are.
 import codec
+import random
 import server/scenarios { run_command }
 import ./game
 import ./main
+import ./page { Spot }
 import ./play
 import ./saved { Worm }
 
@@ -115,6 +117,31 @@ test "an old worm meets its craving and becomes a moth, with each word typed as 
   expect worm.state.is_moth() and worm.state.body.segments[0] == craving
 }
 
+test "an old worm eats both parts of a word that ‘ split, and no other copy of them" {
+  var worm = open(apostrophes)
+  _ = says(edit worm, "go and")
+  expect says(edit worm, "eat {each("it‘s", "IT'S", "it’s")}")[..4] == [
+    `The worm tunnels 1 step and eats "it".`,
+    `The worm tunnels 1 step and eats "s".`,
+    "",
+    "      ░░░░░‘i and ░░‘░ far.",
+  ]
+}
+
+test "an old worm goes to the nearest copy of a word, whether or not ‘ split it" {
+  var worm = open(apostrophes)
+  _ = says(edit worm, "go it‘s")
+  expect worm.state.spot == Spot { row: 0, column: 0 }
+  _ = says(edit worm, "right 2")
+  expect says(edit worm, "eat it‘s")[0] == `The worm tunnels 1 step and eats "It's".`
+}
+
+test "an old worm takes no bite for a word that's half eaten" {
+  var worm = open(apostrophes)
+  expect says(edit worm, "eat hawai‘i") == [`There's no "hawai‘i" on this page.`]
+  expect says(edit worm, "eat ‘i")[0] == `The worm tunnels 1 step and eats "i".`
+}
+
 test "an old worm can spit out a ligature that it ate" {
   var worm = open(ligatures)
   expect says(edit worm, "spit Ĳ")[0] == `Ptui! The worm spits out every "ĳ".`
@@ -129,4 +156,9 @@ test "an old worm's file isn't written until the worm changes" with scenarios {
     expect run_command("--worm pip", input: "eat and\nlook\n").exit_code == 0
     expect run_command("--worm pip").stdout.contains("\n      ░░░░░‘i ░░░ it‘s far.\n")
   })
+}
+
+test "on an old page, a quotation mark after Chinese isn't part of the word that follows" {
+  var state = game.hatch("说‘it‘s’", random.new(1), :first) else panic("the text has words")
+  expect play.answer(edit state, "eat it‘s").lines.has("      说‘░░‘░’")
 }

@@ -65,7 +65,7 @@ pub fn name_of(spelling: Str) -> Text {
     if unicode.is_letter(c) {
       name.push_char(small_letter(c))
     } else if not unicode.is_default_ignorable(c) {
-      name.push_char(if c == '’' { '\'' } else { c })
+      name.push_char(if c is '‘' | '’' { '\'' } else { c })
     }
   }
 
@@ -163,12 +163,12 @@ pub fn Page.new(text: Str, edition: Edition = layout.newest) -> Page {
   claim every plot in result.plots { not plot.is_eaten }
 
   // The page has just the words and gaps that the text was set in.
-  claim result.rows.size == layout.typeset(text).size
-  claim every row, tokens in layout.typeset(text) {
+  claim result.rows.size == layout.typeset(text, edition).size
+  claim every row, tokens in layout.typeset(text, edition) {
     stands_for(result.rows[row], tokens, result.plots)
   }
 
-  typeset = layout.typeset(text)
+  typeset = layout.typeset(text, edition)
   var plots = List<Plot>(), rows = List<List<Piece>>()
   for row, tokens in typeset {
     invariant rows.size == row

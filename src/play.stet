@@ -1,6 +1,7 @@
 // Carries out the player's commands, and tells what came of them.
 import ./commands { Command, Name }
 import ./game { Game, Meal, Night, Refusal }
+import ./old_pages
 import ./page { Spot }
 import ./tastes
 import ./view
@@ -94,22 +95,34 @@ fn tally(state: Game) -> Text {
 
 // Stops at the first word that's refused, since the player planned the rest around it.
 fn feed(edit state: Game, words: [Text]) -> List<Text> {
-  var lines = List<Text>(), has_eaten = false
+  bites = state.bites_left
+  var lines = List<Text>()
   for word in words {
-    meal = state.eat(word) catch refusal {
+    eat(edit state, word, edit lines) catch refusal {
       lines.push(excuse(state, word, refusal))
       break
     }
-
-    lines.append(tell_meal(state, meal))
-    has_eaten = true
   }
 
+  has_eaten = state.bites_left < bites
   if has_eaten and state.page.words_left() == 0 {
     lines.push("That was the last word. Let it sleep.")
   }
 
   if has_eaten { lines + [""] + view.close_up(state) } else { lines }
+}
+
+fn eat(edit state: Game, word: Str, edit lines: List<Text>) {
+  parts = old_pages.find(state, word)
+  if parts.is_empty() {
+    meal = state.eat(word)
+    lines.append(tell_meal(state, meal))
+  }
+
+  for at in parts {
+    meal = state.eat_at(at)
+    lines.append(tell_meal(state, meal))
+  }
 }
 
 fn excuse(state: Game, word: Str, refusal: Refusal) -> Text {
@@ -141,7 +154,10 @@ fn tell_meal(state: Game, meal: Meal) -> List<Text> {
 }
 
 fn go_to(edit state: Game, word: Str) -> List<Text> {
-  at = state.find(word) catch refusal { return [excuse(state, word, refusal)] }
+  at = (old_pages.find(state, word).first() else state.find(word)) catch refusal {
+    return [excuse(state, word, refusal)]
+  }
+
   if state.steps_to(at) == 0 { return ["The worm is already there."] }
   tunnel(edit state, state.page.plots[at].word.spot)
 }

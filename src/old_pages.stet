@@ -1,0 +1,45 @@
+// Finds what a player means on a first-edition page, whose words aren't all the ones that its text
+// would have today. There, It‘s is the two words "It" and "s".
+import ./game { Game }
+import ./layout
+import ./page { Page, Plot }
+
+// Returns the uneaten words that make up the nearest copy of the typed word, in reading order. The
+// list is empty if `Game.find` should answer.
+pub fn find(state: Game, typed: Str) -> List<Size> {
+  if state.page.edition is not :first { return [] }
+  name = page.name_of(typed)
+  if not name.contains("'") { return [] }
+
+  copies = runs(state.page).filter(run => page.name_of(spelling(state.page, run)) == name)
+  copies.min_by(run => state.steps_to(run[0])) else []
+}
+
+// Groups the uneaten words that would be one on a new page.
+fn runs(home: Page) -> List<List<Size>> {
+  var found = List<List<Size>>()
+  for pieces in home.rows {
+    for i, piece in pieces {
+      :word(at) = piece else continue
+      if home.plots[at].is_eaten { continue }
+      if pieces[..i] is [.., :word(before), :gap(between)]
+          and is_one_word(home.plots[before], between, home.plots[at]) {
+        found[found.size - 1].push(at)
+      } else {
+        found.push([at])
+      }
+    }
+  }
+
+  found
+}
+
+fn is_one_word(left: Plot, gap: Str, right: Plot) -> Bool {
+  not left.is_eaten
+    and gap.contains("‘")
+    and layout.words_in(left.word.spelling + gap + right.word.spelling).size == 1
+}
+
+fn spelling(home: Page, run: [Size]) -> Text {
+  run.map(at => home.plots[at].word.spelling).join("'")
+}
