@@ -19,13 +19,15 @@ None.
 13. Saving never overwrites another worm or any other file, and two games never play the same worm at once.
 14. Spitting takes only the letter that I named, and only from the stomach. The page and the segments stay as they were.
 15. A worm that I saved before there was `spit` still comes back, and can spit.
-16. A worm that I saved under earlier rules for setting a page comes back with its page, holes, place and letters as I left them. Each word that's left can still be eaten by typing it as shown, so it can still become a moth.
+16. Filling a paragraph again never loses, joins, splits or reorders its words.
+17. A worm that I saved under earlier rules for setting a page comes back with its page, holes, place and letters as I left them. Each word that's left can still be eaten by typing it as shown, so it can still become a moth.
 
 ## Other rules
 - A word is a run of letters in any script, with its accents and inner apostrophes. Those are ', ’ and ‘, which all name the same word, and the page keeps the one that was pasted. Hyphens and digits split words and can't be eaten. Each Chinese character is a word, with any marks that follow it. An invisible character, such as a joiner, neither splits a word nor has to be typed.
 - A word's length is its columns on the screen. A Chinese character leaves two hole marks, and a combining accent leaves none.
 - Case doesn't matter, in letters or in naming a word, but accents do: é isn't e. Likewise, ß isn't ss. The apostrophe ʼ (U+02BC) is a letter, as Unicode has it. A mark that can't be joined to its letter, such as a Hindi vowel sign, has to be typed but isn't food.
 - The page is 60 columns wide. A paragraph keeps its lines if they all fit, and is otherwise filled again. A longer word sticks out. Runs of spaces or blank lines become one, and control characters and soft hyphens are dropped. A ligature such as ﬁ is set as its separate letters, and a zero-width space or a Hangul filler as a plain space. A line in which a letter would merge with an emoji, as in ℹ🏽, gets zero-width spaces to keep them apart.
+- When a paragraph with a Chinese character is filled again, each row takes all that fits, and ends at a space or beside a Chinese character. A stretch that fits in no row starts a new one, and is broken between its words. A line break leaves a space, unless both of its neighbors are Chinese characters or Chinese punctuation. Full-width punctuation is Chinese, and “ ” ‘ ’ … — and · are if what's beyond them is. 〇 is a Chinese character here, but a radical isn't.
 - A file that can't be read or isn't UTF-8 is refused with exit code 2. In typed or pasted lines, a bad byte becomes U+FFFD. A text without words exits with 1.
 - `story` may be indented, or have spaces or tabs after it, and the blanks after a paste's last dot may be any of Unicode's. Pasting nothing gives a story too.
 - A terminal drops whatever a pasted line has past 4,095 bytes. If a line comes from one at that length, with or without Enter, the game says that it may have been cut and suggests naming a file. It goes on with what came.
@@ -40,7 +42,7 @@ None.
 - A taste for a word outranks one for its first letter.
 - A day's view shows at most 19 lines of the text, the stomach's newest 30 letters and the 4 nearest treats.
 - An empty line means `look`. `e`, `g`, `s`, `z`, `?` and `q` are short for `eat`, `go`, `sniff`, `sleep`, `help` and `quit`, and `exit` quits too.
-- A worm that hatched on the first edition of these rules keeps its words for life. There, ‘ splits a word, so `eat it‘s` may take two bites, for "It" and "s".
+- A worm that hatched on the first edition of these rules keeps its words and rows for life. There, ‘ splits a word, so `eat it‘s` may take two bites, for "It" and "s".
 - A command that changes nothing writes nothing, so it's answered even if saving would fail.
 - If a kept worm's reply can't be printed, the game stops there, so that the worm doesn't move on unseen.
 - A `save` that fails leaves no file, unless the disk also fails to remove it.

@@ -1,6 +1,7 @@
 // Sets any text in rows, and tells its words from what lies between them.
 import unicode
 import unicode/wrapping
+import ./chinese
 
 pub const page_width = 60
 
@@ -26,7 +27,7 @@ pub fn typeset(text: Str, edition: Edition = newest) -> List<List<Token>> {
   for paragraph in lines.split_where(line => line.is_empty()) {
     if paragraph.is_empty() { continue }
     if not rows.is_empty() { rows.push([]) }
-    for line in reflow(paragraph) { rows.append(break_to_fit(kept_apart(line, edition))) }
+    for line in reflow(paragraph, edition) { rows.append(break_to_fit(kept_apart(line, edition))) }
   }
 
   rows
@@ -64,9 +65,40 @@ pub fn words_in(line: Str) -> List<Text> {
 }
 
 // A paragraph whose lines all fit keeps them, since it may be a poem.
-fn reflow(paragraph: [Text]) -> List<Text> {
+fn reflow(paragraph: [Text], edition: Edition) -> List<Text> {
   if paragraph.all(line => unicode.display_width(line) <= page_width) { return copy paragraph }
+  if edition is not :first and paragraph.any(line => chinese.is_in(line)) {
+    return fill_chinese(chinese.join_lines(paragraph), edition)
+  }
+
   wrap(paragraph.join(" "), page_width)
+}
+
+// Each row takes all that fits, and ends at a space or beside a Chinese character.
+fn fill_chinese(text: Str, edition: Edition) -> List<Text> {
+  var rows = List<Text>(), row = "", column = 0
+  for spaced in text.split(' ') {
+    for at, stretch in chinese.stretches(spaced) {
+      space = if at == 0 { " " } else { "" }
+      width = unicode.display_width(stretch)
+      if not row.is_empty() and column + space.size + width <= page_width {
+        row.add(space)
+        row.add(stretch)
+        column += space.size + width
+        continue
+      }
+
+      // The stretch starts a row, and is broken between its words if it's too long for one.
+      for tokens in break_to_fit(tokens_of(stretch, edition)) {
+        if not row.is_empty() { rows.push(row) }
+        row = tokens.map(token => token.text).join("")
+        column = unicode.display_width(row)
+      }
+    }
+  }
+
+  rows.push(row)
+  rows
 }
 
 pub fn wrap(text: Str, width: Int) -> List<Text> {
@@ -131,12 +163,15 @@ fn starts_word(c: Char) -> Bool { unicode.is_letter(c) and unicode.char_width(c)
 // Chinese has no spaces, so each of its characters counts as a word.
 fn stands_alone(c: Char) -> Bool { unicode.script(c) is :han }
 
+// A mark belongs to what comes before it, and so does what can't be seen, such as a joiner.
+pub fn clings(c: Char) -> Bool {
+  unicode.category(c) is :nonspacing_mark | :spacing_mark | :enclosing_mark
+    or unicode.is_default_ignorable(c)
+}
+
 fn continues_word(first: Char, chars: [Char], at: Int, edition: Edition) -> Bool {
   c = chars[at]
-  if unicode.category(c) is :nonspacing_mark | :spacing_mark | :enclosing_mark { return true }
-
-  // What can't be seen, such as a joiner, never ends a word.
-  if unicode.is_default_ignorable(c) { return true }
+  if clings(c) { return true }
   if stands_alone(first) { return false }
 
   // An apostrophe belongs to a word only if the word goes on after it.

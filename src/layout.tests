@@ -96,3 +96,9 @@ test "a line break leaves a space, unless it has Chinese on both sides" {
     "入海流。欲穷千里目，更上一层楼。",
   ]
 }
+
+test "among Chinese, what fits in no row starts a new one, and the rest follows on" {
+  (a, b) = ("a".repeat(50), "b".repeat(20))
+  expect rows_of("天{a}-{b}地 玄") == ["天", "{a}-", "{b}地 玄"]
+  expect rows_of("天{"=".repeat(72)}地") == ["天", "=".repeat(72), "地"]
+}
