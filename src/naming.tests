@@ -165,3 +165,25 @@ test "an apostrophe's shape changes no word, on the page or typed" (
     expect one.page.plots == other.page.plots and one.body == other.body
   }
 }
+
+test "Ĳ and ĳ are set as two letters, and œ stays whole" {
+  var state = game_with_words("Ĳs ﬁn ĳs œuf\n")
+  expect state.page.row_text(0) == "IJs fin ijs œuf" and state.body.craving == "œij".char_list()
+  expect state.says("eat oeuf") == [`There's no "oeuf" on this page.`]
+  expect state.says("eat ijs ĳs")[..4] == [
+    `The worm tunnels 1 step and eats "IJs".`,
+    `The worm tunnels 2 steps and eats "ijs".`,
+    "",
+    "      ░░░ fin ░░░ œuf",
+  ]
+
+  expect state.body.stomach == "ijsijs".char_list()
+  expect state.says("spit ĳ") == ["Spit what? Name one letter, as in: spit e"]
+}
+
+test "Arabic from a PDF is eaten by typing its plain letters" {
+  var state = game_with_words("\u{633}\u{fefc}\u{645} \u{fe91}\u{fe8e}\u{fe8f} end\n")
+  expect state.page.row_text(0) == "سلام باب end"
+  _ = state.says("eat سلام باب")
+  expect state.page.row_text(0) == "░░░░ ░░░ end" and state.body.stomach == "سلامباب".char_list()
+}
