@@ -3,6 +3,7 @@ import random
 import unicode
 import ./commands
 import ./game { Game }
+import ./layout
 import ./page { Page }
 import ./play
 
@@ -186,4 +187,27 @@ test "Arabic from a PDF is eaten by typing its plain letters" {
   expect state.page.row_text(0) == "سلام باب end"
   _ = state.says("eat سلام باب")
   expect state.page.row_text(0) == "░░░░ ░░░ end" and state.body.stomach == "سلامباب".char_list()
+}
+
+// Whether Unicode gives this as a way to print other letters, in Arabic or as a listed ligature.
+fn is_printers_form(c: Char) -> Bool {
+  plain = unicode.nfkc("{c}")
+  is_arabic =
+    '\u{fb50}' <= c <= '\u{ffff}' and plain.chars.any(part => '\u{600}' <= part <= '\u{6ff}')
+  plain != "{c}" and (is_arabic or "Ĳĳﬀﬁﬂﬃﬄﬅﬆﬓﬔﬕﬖﬗ".chars.has(c))
+}
+
+test "a printer's form is its plain letters, on the page and when it's typed" {
+  for form in characters_where(c => is_printers_form(c)) {
+    (printed, plain) = ("x{form}x", "x{unicode.nfkc("{form}")}x")
+    expect Page(printed) == Page(plain)
+    expect commands.parse("eat {printed}") == commands.parse("eat {plain}")
+  }
+}
+
+test "any other letter stays whole" {
+  for letter in characters_where(c => unicode.is_letter(c) and not is_printers_form(c)) {
+    if unicode.is_default_ignorable(letter) { continue }
+    expect layout.tidy("{letter}") == "{letter}"
+  }
 }
