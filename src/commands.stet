@@ -2,7 +2,7 @@
 import unicode
 import ./body
 import ./game { Direction }
-import ./layout
+import ./layout { Edition }
 import ./page
 
 // What a worm is saved as.
@@ -57,8 +57,10 @@ pub const help: List<Text> = [
   "To see the worms that are saved here, run: bookworm --list",
 ]
 
-pub fn parse(line: Str) -> Command {
-  tidied = layout.tidy(line)
+// A ligature is kept as it was typed if the page's edition keeps it, since a worm may have eaten
+// it.
+pub fn parse(line: Str, edition: Edition = layout.newest) -> Command {
+  tidied = layout.tidy(line, edition)
   (first, after_first) = tidied.cut(' ')
   verb = first.lower_ascii()
   rest = after_first else ""

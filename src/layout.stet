@@ -21,8 +21,11 @@ pub spec fn has_letter(text: Str) -> Bool { text.chars.remaining().any(c => unic
 // Returns the page's rows, with an empty one between paragraphs.
 pub fn typeset(text: Str, edition: Edition = newest) -> List<List<Token>> {
   // Accents are joined to their letters last, since tidying can bring them together.
-  lines =
-    text.replace("\r\n", "\n").replace("\r", "\n").lines().map(line => unicode.nfc(tidy(line)))
+  lines = text
+    .replace("\r\n", "\n")
+    .replace("\r", "\n")
+    .lines()
+    .map(line => unicode.nfc(tidy(line, edition)))
   var rows = List<List<Token>>()
   for paragraph in lines.split_where(line => line.is_empty()) {
     if paragraph.is_empty() { continue }
@@ -35,13 +38,13 @@ pub fn typeset(text: Str, edition: Edition = newest) -> List<List<Token>> {
 
 // Leaves one space between words, and nothing that could give orders to a terminal. A printer's
 // ligature, such as the ﬁ in text from a PDF, becomes the letters that it stands for.
-pub fn tidy(line: Str) -> Text {
+pub fn tidy(line: Str, edition: Edition = newest) -> Text {
   var safe = ""
   for c in line.chars {
     if c is '\u{ad}' | '\u{feff}' { continue }
     if is_blank(c) {
       safe.push(' ')
-    } else if c is 'ﬀ'..='ﬆ' | 'ﬓ'..='ﬗ' {
+    } else if is_ligature(c, edition) {
       safe.add(unicode.nfkc("{c}"))
     } else if not c.is_unsafe_to_print() {
       safe.push_char(c)
@@ -49,6 +52,15 @@ pub fn tidy(line: Str) -> Text {
   }
 
   unicode.words(safe).join(" ")
+}
+
+// Arabic's presentation forms count too, even those that are just one letter's shape.
+table is_ligature(c: Char, edition: Edition) -> Bool {
+  'ﬀ'..='ﬆ' or 'ﬓ'..='ﬗ' | _                             => true
+  _                      | :first                        => false
+  'Ĳ' or 'ĳ'             | _                             => true
+  '\u{fb50}'..='\u{fdff}' or '\u{fe70}'..='\u{fefc}' | _ => true
+  _                      | _                             => false
 }
 
 // A zero-width space parts words, as in Thai, so it has to show. Any other invisible character is a

@@ -66,7 +66,8 @@ test "a capital has the name and the taste of its small letter" {
       var state = game_on(shown) else panic("a letter is a word")
       other = game_on(typed) else panic("a letter is a word")
       _ = state.says("eat {typed}")
-      expect state.body.stomach == other.body.craving
+      expect state.body.stomach == other.page.plots[0].word.letters
+      expect state.body.stomach.sorted() == other.body.craving.sorted()
     }
   }
 }
@@ -81,7 +82,10 @@ test "any letter that a stomach can show is the letter that spit takes it for" {
 
 test "spit takes a capital for its small letter" {
   for capital in characters_where(c => unicode.is_letter(c) and unicode.lower_char(c) != c) {
-    expect commands.parse("spit {capital}") == commands.parse("spit {unicode.lower_char(capital)}")
+    // Ĳ is one letter only on a first-edition page.
+    edition = if capital == 'Ĳ' { :first } else { layout.newest }
+    expect commands.parse("spit {capital}", edition)
+      == commands.parse("spit {unicode.lower_char(capital)}", edition)
   }
 }
 

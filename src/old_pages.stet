@@ -1,18 +1,29 @@
 // Finds what a player means on a first-edition page, whose words aren't all the ones that its text
-// would have today. There, It‘s is the two words "It" and "s".
+// would have today. There, It‘s is the two words "It" and "s", and ĳs has other letters than ijs.
+import unicode
 import ./game { Game }
 import ./layout
 import ./page { Page, Plot }
 
-// Returns the uneaten words that make up the nearest copy of the typed word, in reading order. The
-// list is empty if `Game.find` should answer.
+// Returns the uneaten words that make up a copy of the typed word, in reading order. The list is
+// empty if `Game.find` should answer.
 pub fn find(state: Game, typed: Str) -> List<Size> {
   if state.page.edition is not :first { return [] }
   name = page.name_of(typed)
-  if not name.contains("'") { return [] }
+  is_there = state.page.plots.any(plot => not plot.is_eaten and plot.word.name == name)
+  if is_there and not name.contains("'") { return [] }
 
-  copies = runs(state.page).filter(run => page.name_of(spelling(state.page, run)) == name)
-  copies.min_by(run => state.steps_to(run[0])) else []
+  // A copy with the very letters that were typed comes before a nearer one, since the worm may
+  // crave them.
+  wanted = name_today(typed)
+  runs(state.page)
+      .filter(run => name_today(spelling(state.page, run)) == wanted)
+      .min_by(run => (page.name_of(spelling(state.page, run)) != name, state.steps_to(run[0])))
+    else []
+}
+
+fn name_today(word: Str) -> Text {
+  if word.is_ascii() { word.lower_ascii() } else { page.name_of(unicode.nfc(layout.tidy(word))) }
 }
 
 // Groups the uneaten words that would be one on a new page.

@@ -142,6 +142,18 @@ test "an old worm takes no bite for a word that's half eaten" {
   expect says(edit worm, "eat ‘i")[0] == `The worm tunnels 1 step and eats "i".`
 }
 
+test "an old worm eats a ligature that's typed as it's shown, before nearer plain letters" {
+  var worm = open(ligatures)
+  _ = says(edit worm, "eat ĳs ĳs")
+  expect worm.state.body.stomach == "ĳsĳsijs".char_list()
+}
+
+test "an old worm eats a ligature that's typed as plain letters, and meets its craving" {
+  var worm = open(ligatures)
+  _ = says(edit worm, "eat ijs سلام")
+  expect worm.state.page.row_text(0) == "░░ fin ░░░ ĳs ░░░" and worm.state.body.missing().is_empty()
+}
+
 test "an old worm can spit out a ligature that it ate" {
   var worm = open(ligatures)
   expect says(edit worm, "spit Ĳ")[0] == `Ptui! The worm spits out every "ĳ".`

@@ -30,7 +30,7 @@ pub fn answer(edit state: Game, line: Str, kept_as: Name? = none) -> Reply {
   claim game.keeps_to_budget(old state, state)
 
   // An order to go in a direction moves the worm only that way, and no further than it said.
-  spec order = some(commands.parse(line)) catch _ { none }
+  spec order = some(commands.parse(line, old state.page.edition)) catch _ { none }
   claim if order is some(:move(direction, steps)) and (old state).is_on_page() {
     game.is_along(old state.spot, state.spot, direction, steps)
   }
@@ -46,7 +46,10 @@ pub fn answer(edit state: Game, line: Str, kept_as: Name? = none) -> Reply {
   // Asking to save costs nothing.
   claim if order is some(:save(_)) { identical(state, old state) }
 
-  command = commands.parse(line) catch mistake { return Reply { lines: [mistake.advice] } }
+  command = commands.parse(line, state.page.edition) catch mistake {
+    return Reply { lines: [mistake.advice] }
+  }
+
   lines = match command {
     :eat(words) => feed(edit state, words)
     :go(word) => go_to(edit state, word)
