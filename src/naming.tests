@@ -215,3 +215,25 @@ test "any other letter stays whole" {
     expect layout.tidy("{letter}") == "{letter}"
   }
 }
+
+test "a capital and its mark count as the one small letter that they make" {
+  var state = game_with_words("H\u{331}olon τῶν ẖolon τῶν\n")
+  expect state.body.craving == "ῶoẖ".char_list()
+  expect state.says("eat ẖolon τῶν")[..4] == [
+    "The worm tunnels 1 step and eats \"H\u{331}olon\".",
+    `The worm tunnels 1 step and eats "τῶν".`,
+    "",
+    "      ░░░░░ ░░░ ẖolon τῶν",
+  ]
+
+  expect state.body.stomach == "ẖolonτῶν".char_list()
+  expect state.says("spit Ω\u{342}")[0] == `Ptui! The worm spits out every "ῶ".`
+  expect state.says("spit h") == [`There's no "h" in its stomach.`]
+  expect state.says("spit H\u{331}")[0] == `Ptui! The worm spits out every "ẖ".`
+  expect state.body.stomach == "olonτν".char_list()
+}
+
+test "a capital with a mark shares its small letter's tastes" {
+  var state = game_with_words("H\u{331}a ẖa H\u{331}A")
+  expect state.says("eat ẖa ẖa ẖa").has(`From now on, it loves "ẖa".`)
+}
