@@ -237,3 +237,46 @@ test "a capital with a mark shares its small letter's tastes" {
   var state = game_with_words("H\u{331}a ẖa H\u{331}A")
   expect state.says("eat ẖa ẖa ẖa").has(`From now on, it loves "ẖa".`)
 }
+
+// The spellings have to be one word with one set of letters, whichever is shown or typed.
+fn expect_one_word(one: Str, other: Str) {
+  for (shown, typed) in [(one, other), (other, one)] {
+    var state = game_with_words(shown)
+    _ = state.says("eat {typed}")
+    expect state.page.words_left() == 0
+    expect state.body.stomach == Page(typed).plots[0].word.letters
+  }
+}
+
+test "an accented letter is the same with its base as a capital, in a word and in spit" {
+  for letter in characters_where(c => unicode.is_letter(c) and unicode.nfd("{c}") != "{c}") {
+    [base, ..] = unicode.nfd("{letter}").char_list() else panic("a letter has a base")
+    if unicode.upper_char(base) == base { continue }
+    capital = unicode.nfd("{letter}").replace("{base}", "{unicode.upper_char(base)}")
+    expect_one_word("x{letter}", "x{capital}")
+    expect commands.parse("spit {capital}") == commands.parse("spit {letter}")
+  }
+}
+
+table Mark    | text: Str {
+  nothing     | ""
+  acute       | "\u{301}"
+  dot_above   | "\u{307}"
+  diaeresis   | "\u{308}"
+  caron       | "\u{30c}"
+  dot_below   | "\u{323}"
+  line_below  | "\u{331}"
+  perispomeni | "\u{342}"
+  subscript   | "\u{345}"
+}
+
+test "case doesn't matter, whatever marks a letter has" {
+  for base in "hijqsαιω".chars {
+    for first in Mark.all {
+      for second in Mark.all {
+        marks = first.text + second.text
+        expect_one_word("{base}{marks}x", "{unicode.upper_char(base)}{marks}x")
+      }
+    }
+  }
+}
