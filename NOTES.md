@@ -2,7 +2,7 @@
 
 ## Open questions
 - Should Arabic's isolated vowel forms, such as U+FE70 and U+FC60, split a word? Unicode says that each stands for a space and its marks, so that's how it's set, and one inside a word makes two.
-- Should a worm from before the rules for words changed move on to the new ones? It doesn't, since it may crave a ĳ that they would take off the page, against rules 4 and 17. So on its page, ĳs and ijs are two words with different letters. Typing either finds the other only if none is left as typed.
+- Should a worm from before the rules for words changed move on to the new ones? It doesn't, since it may crave a ĳ that they would take off the page, against rules 4 and 17. So on its page, ĳs and ijs are two words with different letters, as are H̱a and ẖa. Typing either finds the other only if none is left as typed.
 
 ## Rules that must always hold
 1. An eaten word leaves a hole of exactly the same length, and the rest of the page stays as it was.
@@ -26,7 +26,7 @@
 ## Other rules
 - A word is a run of letters in any script, with its accents and inner apostrophes. Those are ', ’ and ‘, which all name the same word, and the page keeps the one that was pasted. Hyphens and digits split words and can't be eaten. Each Chinese character is a word, with any marks that follow it. An invisible character, such as a joiner, neither splits a word nor has to be typed.
 - A word's length is its columns on the screen. A Chinese character leaves two hole marks, and a combining accent leaves none.
-- Case doesn't matter, in letters or in naming a word, but accents do: é isn't e. Likewise, ß isn't ss. The apostrophe ʼ (U+02BC) is a letter, as Unicode has it. A mark that can't be joined to its letter, such as a Hindi vowel sign, has to be typed but isn't food.
+- Case doesn't matter, in letters or in naming a word, but accents do: é isn't e. Likewise, ß isn't ss. A capital and its marks, whose small form is one letter, count as that letter, so H̱ is ẖ. İ is i, and so is an i with a combining dot, which is Unicode's small İ. The apostrophe ʼ (U+02BC) is a letter, as Unicode has it. A mark that can't be joined to its letter, such as a Hindi vowel sign, has to be typed but isn't food.
 - The page is 60 columns wide. A paragraph keeps its lines if they all fit, and is otherwise filled again. A longer word sticks out. Runs of spaces or blank lines become one, and control characters and soft hyphens are dropped. A ligature such as ﬁ or ĳ, or an Arabic presentation form, is set as the plain letters that Unicode says it stands for, and a zero-width space or a Hangul filler as a plain space. A line in which a letter would merge with an emoji, as in ℹ🏽, gets zero-width spaces to keep them apart.
 - When a paragraph with a Chinese character is filled again, each row takes all that fits, and ends at a space or beside a Chinese character. A stretch that fits in no row starts a new one, and is broken between its words. A line break leaves a space, unless both of its neighbors are Chinese characters or Chinese punctuation. Full-width punctuation is Chinese, and “ ” ‘ ’ … — and · are if what's beyond them is. 〇 is a Chinese character here, but a radical isn't.
 - A file that can't be read or isn't UTF-8 is refused with exit code 2. In typed or pasted lines, a bad byte becomes U+FFFD. A text without words exits with 1.

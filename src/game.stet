@@ -63,13 +63,11 @@ pub spec fn is_bare(plots: [Plot]) -> Bool {
 spec fn holes(plots: [Plot]) -> Int { plots.count(plot => plot.is_eaten) }
 
 spec fn times_eaten(plots: [Plot], letter: Char) -> Int {
-  plots.sum(plot => if plot.is_eaten { page.times_spelled(plot.word.spelling, letter) } else { 0 })
+  plots.sum(plot => if plot.is_eaten { plot.word.times_spelled(letter) } else { 0 })
 }
 
 spec fn is_left(plots: [Plot], letter: Char) -> Bool {
-  any plot in plots {
-    not plot.is_eaten and page.times_spelled(plot.word.spelling, letter) > 0
-  }
+  any plot in plots { not plot.is_eaten and plot.word.times_spelled(letter) > 0 }
 }
 
 // The letter is in an uneaten word that's at most 4 steps beyond the nearest one.
@@ -279,7 +277,8 @@ spec fn comes_first(plots: [Plot], spot: Spot, at: Int, other: Int) -> Bool {
 }
 
 spec fn is_copy(plot: Plot, spelling: Str) -> Bool {
-  page.plain_form(plot.word.spelling) == page.plain_form(spelling)
+  page.plain_form(page.reading(plot.word.spelling, plot.word.edition))
+    == page.plain_form(page.reading(spelling, plot.word.edition))
 }
 
 spec fn is_uneaten_copy(plot: Plot, spelling: Str) -> Bool {
@@ -359,7 +358,7 @@ pub fn Game.find(self, spelling: Str) -> Size {
     refusal is :no_such_word | :already_eaten and @is_fair(refusal, spelling)
   }
 
-  name = page.name_of(spelling)
+  name = page.name_of(spelling, @page.edition)
   nearest_where(@page, @spot, word => word.name == name) else {
     if @page.plots.any(plot => plot.word.name == name) { fail Refusal.already_eaten }
     fail Refusal.no_such_word

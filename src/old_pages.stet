@@ -9,7 +9,7 @@ import ./page { Page, Plot }
 // empty if `Game.find` should answer.
 pub fn find(state: Game, typed: Str) -> List<Size> {
   if state.page.edition is not :first { return [] }
-  name = page.name_of(typed)
+  name = page.name_of(typed, :first)
   is_there = state.page.plots.any(plot => not plot.is_eaten and plot.word.name == name)
   if is_there and not name.contains("'") { return [] }
 
@@ -18,7 +18,9 @@ pub fn find(state: Game, typed: Str) -> List<Size> {
   wanted = name_today(typed)
   runs(state.page)
       .filter(run => name_today(spelling(state.page, run)) == wanted)
-      .min_by(run => (page.name_of(spelling(state.page, run)) != name, state.steps_to(run[0])))
+      .min_by(
+        run => (page.name_of(spelling(state.page, run), :first) != name, state.steps_to(run[0]))
+      )
     else []
 }
 

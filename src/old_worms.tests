@@ -154,6 +154,13 @@ test "an old worm eats a ligature that's typed as plain letters, and meets its c
   expect worm.state.page.row_text(0) == "░░ fin ░░░ ĳs ░░░" and worm.state.body.missing().is_empty()
 }
 
+test "an old worm finds a capital with a mark by its small letter, and gets the letters it knew" {
+  var worm = open(marks)
+  _ = says(edit worm, "eat ẖa ẖa")
+  expect worm.state.page.row_text(0).starts_with("░░ ░░ ░░ e")
+  expect worm.state.body.stomach == "haẖaha".char_list()
+}
+
 test "an old worm can spit out a ligature that it ate" {
   var worm = open(ligatures)
   expect says(edit worm, "spit Ĳ")[0] == `Ptui! The worm spits out every "ĳ".`

@@ -12,17 +12,16 @@ pub type Word {
   pub readonly name: Text,  // What's compared when the player names a word.
   pub readonly letters: List<Char>,
   pub readonly spot: Spot,  // Where the word begins.
+  pub readonly edition: Edition,
 }
   // A word feeds the worm the letters that it's spelled with, and no others.
-  claim @letters == letters_of(@spelling)
-  claim every letter: Char {
-    @letters.count_of(letter) == times_spelled(@spelling, letter)
-  }
+  claim @letters == letters_of(reading(@spelling, @edition))
+  claim every letter: Char { @letters.count_of(letter) == @times_spelled(letter) }
 
   claim @letters.size > 0
-  claim @name == plain_form(@spelling)
+  claim @name == plain_form(reading(@spelling, @edition))
 
-// Two spellings name the same word if they differ only in case, in the shape of an apostrophe, or
+// Two readings name the same word if they differ only in case, in the shape of an apostrophe, or
 // in characters that can't be seen.
 pub spec fn plain_form(spelling: Str) -> [u8] {
   spelling.chars.remaining().flat_map(c => {
@@ -38,9 +37,11 @@ pub spec fn plain_form(spelling: Str) -> [u8] {
   })
 }
 
-// How often a spelling has this letter, in either case.
-pub spec fn times_spelled(spelling: Str, letter: Char) -> Int {
-  spelling.chars.remaining().count(c => unicode.is_letter(c) and caseless(c) == letter)
+// How often a word has this letter, in either case.
+pub spec fn Word.times_spelled(self, letter: Char) -> Int {
+  reading(@spelling, @edition).chars
+    .remaining()
+    .count(c => unicode.is_letter(c) and caseless(c) == letter)
 }
 
 spec fn caseless(letter: Char) -> Char {
@@ -48,14 +49,43 @@ spec fn caseless(letter: Char) -> Char {
   unicode.fold_char(unicode.lower_char(letter))
 }
 
-pub fn Word.new(spelling: Str, spot: Spot) -> Word {
+pub fn Word.new(spelling: Str, spot: Spot, edition: Edition = layout.newest) -> Word {
   proved require layout.has_letter(spelling)
 
-  Word { spelling, name: name_of(spelling), letters: letters_of(spelling), spot }
+  as_read = reading(spelling, edition)
+  letters = letters_of(as_read)
+  if letters.is_empty() {
+    panic("a letter is still one when its marks are joined to it")
+  }
+
+  Word { spelling, name: plain_name(as_read), letters, spot, edition }
+}
+
+// Joins marks to their letters regardless of case, since H̱ is two characters where ẖ is one.
+pub fn reading(spelling: Str, edition: Edition) -> Text {
+  claim if edition is :first or not spelling.chars.remaining().any(c => layout.clings(c)) {
+    result == spelling
+  }
+
+  if edition is :first or not spelling.chars.any(c => layout.clings(c)) { return spelling }
+
+  // İ is the one letter that's joined only as a capital.
+  var small = ""
+  for c in unicode.nfc(spelling.replace("i", "I")).chars {
+    small.push_char(if unicode.is_letter(c) { small_letter(c) } else { c })
+  }
+
+  unicode.nfc(small)
+}
+
+pub fn name_of(spelling: Str, edition: Edition = layout.newest) -> Text {
+  claim result == plain_form(reading(spelling, edition))
+
+  plain_name(reading(spelling, edition))
 }
 
 // A name keeps each letter as the worm tastes it, so all of a word's copies make the same meal.
-pub fn name_of(spelling: Str) -> Text {
+fn plain_name(spelling: Str) -> Text {
   claim result == plain_form(spelling)
 
   var name = ""
@@ -107,6 +137,8 @@ pub type Page {
 }
   // An eaten word never returns, and nothing else about the text ever changes.
   claim every method { only_loses_words(old self, self) }
+
+  claim every plot in @plots { plot.word.edition == @edition }
 
   // The rows have every word once, in reading order.
   claim @rows.flat_map(pieces => words_among(pieces)) == range_list(0, @plots.size)
@@ -191,7 +223,7 @@ pub fn Page.new(text: Str, edition: Edition = layout.newest) -> Page {
       spec known = plots
       if token.is_word {
         pieces.push(:word(plots.size))
-        plots.push(Plot { word: Word(token.text, Spot { row, column }), is_eaten: false })
+        plots.push(Plot { word: Word(token.text, Spot { row, column }, edition), is_eaten: false })
       } else {
         pieces.push(:gap(token.text))
       }
