@@ -280,3 +280,11 @@ test "case doesn't matter, whatever marks a letter has" {
     }
   }
 }
+
+test "a joiner between two vowel marks doesn't have to be typed" {
+  word = "\u{5dc}\u{5b7}\u{34f}\u{5b4}\u{5dd}"
+  var state = game_with_words("{word} end\n")
+  expect state.says("eat \u{5dc}\u{5b7}\u{5b4}\u{5dd}")[..3]
+    == ["The worm tunnels 1 step and eats \"{word}\".", "", "      ░░ end"]
+  expect state.body.stomach == ['\u{5dc}', '\u{5dd}']
+}
