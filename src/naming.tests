@@ -288,3 +288,39 @@ test "a joiner between two vowel marks doesn't have to be typed" {
     == ["The worm tunnels 1 step and eats \"{word}\".", "", "      ░░ end"]
   expect state.body.stomach == ['\u{5dc}', '\u{5dd}']
 }
+
+// The other invisible characters are set as spaces.
+fn is_hidden_in_words(c: Char) -> Bool {
+  unicode.is_default_ignorable(c) and not layout.tidy("a{c}b").contains(" ")
+}
+
+test "an invisible character changes no word's name or letters, wherever it stands" {
+  word = each(
+    "\u{5dc}\u{5b7}\u{5b4}\u{5dd}",  // Marks that Unicode reorders.
+    "e\u{302}\u{323}t",              // Marks that join their letter.
+    "H\u{331}I\u{307}",              // Marks on capitals.
+    "\u{1112}\u{1161}\u{11ab}",      // Letters that join as a syllable.
+    "\u{995}\u{9c7}\u{9be}",         // Marks that join each other.
+    "か\u{3099}",
+    "葛\u{301}",
+    "it‘s",
+  ).char_list()
+  parts = word.map(c => "{c}")
+  for hidden in characters_where(c => is_hidden_in_words(c)) {
+    for at in 0..=parts.size {
+      expect_one_word(parts.join(""), parts[..at].join("") + "{hidden}" + parts[at..].join(""))
+    }
+  }
+}
+
+test "an invisible character changes no letter, after it or before its marks" {
+  for letter in characters_where(
+    c => unicode.is_letter(c) and not unicode.is_default_ignorable(c)
+  ) {
+    plain = unicode.nfc("{letter}")
+    hidden = unicode.nfd(plain).char_list().map(c => "{c}\u{34f}").join("")
+    expect page.name_of(hidden) == page.name_of(plain)
+  }
+
+  expect commands.parse("spit E{each("\u{34f}", "\u{200d}", "\u{fe0f}")}\u{301}") == :spit('é')
+}
