@@ -24,7 +24,7 @@
 17. A worm that I saved under earlier rules for setting a page comes back with its page, holes, place and letters as I left them. Each word that's left can still be eaten by typing it as shown, so it can still become a moth.
 
 ## Other rules
-- A word is a run of letters in any script, with its accents and inner apostrophes. Those are ', ’ and ‘, which all name the same word, and the page keeps the one that was pasted. Hyphens and digits split words and can't be eaten. Each Chinese character is a word, with any marks that follow it. An invisible character, such as a joiner, neither splits a word nor has to be typed.
+- A word is a run of letters in any script, with its accents and inner apostrophes. Those are ', ’ and ‘, which all name the same word, and the page keeps the one that was pasted. Hyphens and digits split words and can't be eaten. Each Chinese character is a word, with any marks that follow it. An invisible character, such as a joiner, neither splits a word nor has to be typed, and changes none of its letters.
 - A word's length is its columns on the screen. A Chinese character leaves two hole marks, and a combining accent leaves none.
 - Case doesn't matter, in letters or in naming a word, but accents do: é isn't e. Likewise, ß isn't ss. A capital and its marks, whose small form is one letter, count as that letter, so H̱ is ẖ. İ is i, and so is an i with a combining dot, which is Unicode's small İ. The apostrophe ʼ (U+02BC) is a letter, as Unicode has it. A mark that can't be joined to its letter, such as a Hindi vowel sign, has to be typed but isn't food.
 - The page is 60 columns wide. A paragraph keeps its lines if they all fit, and is otherwise filled again. A longer word sticks out. Runs of spaces or blank lines become one, and control characters and soft hyphens are dropped. A ligature such as ﬁ or ĳ, or an Arabic presentation form, is set as the plain letters that Unicode says it stands for, and a zero-width space or a Hangul filler as a plain space. A line in which a letter would merge with an emoji, as in ℹ🏽, gets zero-width spaces to keep them apart.

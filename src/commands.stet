@@ -98,9 +98,7 @@ fn parse_go(typed: Str) -> Command {
 
 // Returns the letter as the stomach holds it, or none if there's anything else to be seen.
 fn parse_letter(typed: Str) -> Char? {
-  seen = page.reading(unicode.nfc(typed), layout.newest)
-    .char_list()
-    .filter(c => c != ' ' and not unicode.is_default_ignorable(c))
+  seen = page.reading(unicode.nfc(typed), layout.newest).replace(" ", "").char_list()
   if seen is [letter] and unicode.is_letter(letter) { page.small_letter(letter) } else { none }
 }
 

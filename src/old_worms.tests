@@ -161,6 +161,12 @@ test "an old worm finds a capital with a mark by its small letter, and gets the 
   expect worm.state.body.stomach == "haẖaha".char_list()
 }
 
+test "an old worm finds a word without its joiner, and gets the letters that it craves" {
+  var worm = open(marks)
+  _ = says(edit worm, "eat é \u{5dc}\u{5b7}\u{5b4}\u{5dd}")
+  expect worm.state.page.words_left() == 3 and worm.state.body.missing().is_empty()
+}
+
 test "an old worm can spit out a ligature that it ate" {
   var worm = open(ligatures)
   expect says(edit worm, "spit Ĳ")[0] == `Ptui! The worm spits out every "ĳ".`

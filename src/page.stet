@@ -61,7 +61,8 @@ pub fn Word.new(spelling: Str, spot: Spot, edition: Edition = layout.newest) -> 
   Word { spelling, name: plain_name(as_read), letters, spot, edition }
 }
 
-// Joins marks to their letters regardless of case, since H̱ is two characters where ẖ is one.
+// Joins and orders a word's marks as if it were in small letters, with nothing invisible between
+// them. That's needed because H̱ is two characters where ẖ is one, and a joiner keeps marks apart.
 pub fn reading(spelling: Str, edition: Edition) -> Text {
   claim if edition is :first or not spelling.chars.remaining().any(c => layout.clings(c)) {
     result == spelling
@@ -69,9 +70,13 @@ pub fn reading(spelling: Str, edition: Edition) -> Text {
 
   if edition is :first or not spelling.chars.any(c => layout.clings(c)) { return spelling }
 
+  var visible = "", small = ""
+  for c in spelling.chars {
+    if not unicode.is_default_ignorable(c) { visible.push_char(c) }
+  }
+
   // İ is the one letter that's joined only as a capital.
-  var small = ""
-  for c in unicode.nfc(spelling.replace("i", "I")).chars {
+  for c in unicode.nfc(visible.replace("i", "I")).chars {
     small.push_char(if unicode.is_letter(c) { small_letter(c) } else { c })
   }
 
