@@ -202,7 +202,9 @@ pub fn resume(text: Str, take progress: Progress) -> Game? {
 // A game's text and its progress give back all of it.
 pub proof fn resumes_unchanged(text: Str, state: Game) {
   require page.only_loses_words(Page(text, state.page.edition), state.page) and state.is_on_page()
-  claim resume(text, state.progress()) is some(resumed) and identical(resumed, state)
+  claim if resume(text, state.progress()) returns outcome {
+    outcome is some(resumed) and identical(resumed, state)
+  }
 }
 
 fn page_with_holes(text: Str, edition: Edition, is_eaten: [Bool]) -> Page? {

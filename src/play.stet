@@ -98,6 +98,10 @@ fn tally(state: Game) -> Text {
 
 // Stops at the first word that's refused, since the player planned the rest around it.
 fn feed(edit state: Game, words: [Text]) -> List<Text> {
+  claim page.only_loses_words(old state.page, state.page)
+  claim tastes.lasts(old state.tastes, state.tastes)
+  claim state.day == old state.day and game.keeps_to_budget(old state, state)
+
   bites = state.bites_left
   var lines = List<Text>()
   for word in words {
@@ -116,6 +120,10 @@ fn feed(edit state: Game, words: [Text]) -> List<Text> {
 }
 
 fn eat(edit state: Game, word: Str, edit lines: List<Text>) {
+  claim page.only_loses_words(old state.page, state.page)
+  claim tastes.lasts(old state.tastes, state.tastes)
+  claim state.day == old state.day and game.keeps_to_budget(old state, state)
+
   parts = old_pages.find(state, word)
   if parts.is_empty() {
     meal = state.eat(word)
