@@ -57,8 +57,7 @@ pub const help: List<Text> = [
   "To see the worms that are saved here, run: bookworm --list",
 ]
 
-// A ligature is kept as it was typed if the page's edition keeps it, since a worm may have eaten
-// it.
+// A ligature stays as it was typed if the page's edition keeps it, since it's then a letter.
 pub fn parse(line: Str, edition: Edition = layout.newest) -> Command {
   tidied = layout.tidy(line, edition)
   (first, after_first) = tidied.cut(' ')

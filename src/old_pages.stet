@@ -13,15 +13,13 @@ pub fn find(state: Game, typed: Str) -> List<Size> {
   is_there = state.page.plots.any(plot => not plot.is_eaten and plot.word.name == name)
   if is_there and not name.contains("'") { return [] }
 
-  // A copy with the very letters that were typed comes before a nearer one, since the worm may
-  // crave them.
   wanted = name_today(typed)
-  runs(state.page)
-      .filter(run => name_today(spelling(state.page, run)) == wanted)
-      .min_by(
-        run => (page.name_of(spelling(state.page, run), :first) != name, state.steps_to(run[0]))
-      )
-    else []
+  copies = runs(state.page).filter(run => name_today(spelling(state.page, run)) == wanted)
+
+  // The worm may crave the very letters that were typed, so those come before a nearer copy.
+  exact = copies.filter(run => page.name_of(spelling(state.page, run), :first) == name)
+  best = if exact.is_empty() { copies } else { exact }
+  best.min_by(run => state.steps_to(run[0])) else []
 }
 
 fn name_today(word: Str) -> Text {
