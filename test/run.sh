@@ -34,3 +34,15 @@ grep -qxF 'It ate 2 words and grew 3 segments.' out
 { cat word; printf '\nz\n.\neat '; cat word; printf '\nspit z\neat z\nsleep\n'; } | "$PROGRAM" > out
 grep -qxF 'Ptui! The worm spits out every "z".' out
 grep -qxF 'It ate 2 words and grew 1 segment.' out
+
+# A million Chinese characters, wrapped for a wider screen, fill every row.
+yes '天地玄黄宇宙洪天地玄黄宇宙洪天地玄黄宇宙洪天地玄黄宇宙洪天地玄黄宇宙洪' | head -n 30000 > chinese
+printf '%s\n' 'down 3' 'eat 洪' | "$PROGRAM" chinese --seed 1 > out
+grep -qF '1,050,000 of 1,050,000 words left' out
+grep -qxF '      (34,981 lines below)' out
+grep -qxF '      ░░天地玄黄宇宙洪天地玄黄宇宙洪天地玄黄宇宙洪天地玄黄宇宙洪天' out
+
+# A novel in which every word has a ligature, a ‘ or a mark is eaten by its plain letters.
+yes 'ĳs It‘s H̱olon' | head -n 100000 > marked
+printf '%s\n' "eat ijs it's ẖolon" | "$PROGRAM" marked --seed 1 > out
+grep -qxF '      ░░░ ░░░░ ░░░░░' out
