@@ -263,6 +263,14 @@ fn letters_near(home: Page, spot: Spot) -> List<Char> {
   for at, plot in home.plots {
     invariant if at > nearest { letters.size > 0 }
 
+    // So far, there are just the letters of the words in range, and all of those.
+    invariant every letter in letters { is_scented(home.plots, spot, letter) }
+    invariant every seen in 0..at {
+      if is_in_range(home.plots, spot, home.plots[seen]) {
+        every letter in home.plots[seen].word.letters { letters.has(letter) }
+      }
+    }
+
     if not plot.is_eaten and steps_between(spot, plot.word.spot) <= range {
       letters.extend(plot.word.letters)
     }
