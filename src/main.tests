@@ -33,7 +33,7 @@ test "a file that isn't UTF-8 is refused" with scenarios {
 
 test "a file without words is reported" with scenarios {
   with_tool(() => {
-    expect run_command("sums")
+    expect run_command(each("sums", "sums --seed 1"), input: each("", "look\n"))
       == CommandResult { exit_code: 1, stderr: "bookworm: the text has no words to eat\n" }
   })
 }

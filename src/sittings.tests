@@ -229,6 +229,8 @@ test "the list has only good names in small letters, in order" with scenarios {
   with_tool(() => {
     scenarios.remove_file("junk.worm")
     for file in [
+      "Copy.worm",
+      "old-copy.worm",
       "Pip.worm",
       ".worm",
       "a-b.worm",
