@@ -1,6 +1,4 @@
-fn game_on(text: Str, seed: Int = 1) -> Game {
-  hatch(text, random.new(seed)) else panic("the test's text has words")
-}
+import ./helpers { game_on }
 
 test "a worm hatches in the margin, but not on a page without words" {
   expect game_on("123\nabc").spot == Spot { row: 1, column: margin }

@@ -1,30 +1,24 @@
 // These tests run the real main on a simulated machine.
 import server/scenarios { CommandResult, becomes_true, run_command, start_command }
+import ./helpers { with_tool }
 
-fn with_tool(scene: fn()) {
-  scenarios.run(
-    main,
-    autostart: false,
-    files: [("tale", "The  red cat\n"), ("sums", "1 + 2")],
-    scene,
-  )
-}
+const files: [(Str, [u8])] = [("tale", "The  red cat\n"), ("sums", "1 + 2")]
 
 test "a worm hatches beside a file's text" with scenarios {
-  with_tool(() => {
+  with_tool(files, () => {
     expect run_command("tale").stdout.contains("\n      The red cat\n   ~@\n")
   })
 }
 
 test "a missing file is reported" with scenarios {
-  with_tool(() => {
+  with_tool(files, () => {
     expect run_command("x")
       == CommandResult { exit_code: 2, stderr: "bookworm: \"x\": no such file or folder\n" }
   })
 }
 
 test "a file that isn't UTF-8 is refused" with scenarios {
-  with_tool(() => {
+  with_tool(files, () => {
     scenarios.write_file("tale", concat(["caf", [0xe9]]))
     refused = run_command("tale")
     expect refused.exit_code == 2 and refused.stdout == "" and refused.stderr.contains("UTF-8")
@@ -32,14 +26,14 @@ test "a file that isn't UTF-8 is refused" with scenarios {
 }
 
 test "a file without words is reported" with scenarios {
-  with_tool(() => {
+  with_tool(files, () => {
     expect run_command(each("sums", "sums --seed 1"), input: each("", "look\n"))
       == CommandResult { exit_code: 1, stderr: "bookworm: the text has no words to eat\n" }
   })
 }
 
 test "each line is answered as it's typed" with scenarios {
-  with_tool(() => {
+  with_tool(files, () => {
     process = start_command("tale")
     process.type_text("eat red\n")
     expect becomes_true(1s, () => process.stdout().contains("The ░░░ cat"))
@@ -51,7 +45,7 @@ test "each line is answered as it's typed" with scenarios {
 }
 
 test "the end of the input closes the book" with scenarios {
-  with_tool(() => {
+  with_tool(files, () => {
     ended = run_command("tale --seed 3", input: "eat cat\n")
     expect ended.stdout.ends_with("It ate 1 word and grew 0 segments.\n\n")
     expect ended == run_command("tale --seed 3", input: "eat cat\nquit\neat red\n")
@@ -59,14 +53,14 @@ test "the end of the input closes the book" with scenarios {
 }
 
 test "pasted text runs up to a dot, and its lines aren't commands" with scenarios {
-  with_tool(() => {
+  with_tool(files, () => {
     shown = run_command("", input: "\nquit\r\nstory\n\nsleep.\n. \neat story\npage\n").stdout
     expect shown.contains("\n      quit\n      ░░░░░\n     ~@\n\n      sleep.\n")
   })
 }
 
 test "a player who asks for a story, or pastes nothing, gets one" with scenarios {
-  with_tool(() => {
+  with_tool(files, () => {
     asked = run_command("--seed 1", input: "story\n")
     expect asked.exit_code == 0 and asked.stdout.contains("A bookworm has hatched")
     expect run_command("--seed 1", input: each("\nstory\n", "\u{feff}story\r\n", ".\n", ""))
@@ -76,12 +70,12 @@ test "a player who asks for a story, or pastes nothing, gets one" with scenarios
 }
 
 test "pasted text without words is reported" with scenarios {
-  with_tool(() => { expect run_command("", input: "42\n.\n").exit_code == 1 })
+  with_tool(files, () => { expect run_command("", input: "42\n.\n").exit_code == 1 })
 }
 
 // Linux's terminals pass on the first 4,095 bytes of a line, and drop the rest.
 test "the player is told when a terminal may have cut a pasted line" with scenarios {
-  with_tool(() => {
+  with_tool(files, () => {
     process = start_command("", has_terminal: true)
     process.type_text("word ".repeat(819) + "\n.\nquit\n")
     expect process.wait_for_exit(1s) == 0
@@ -90,7 +84,7 @@ test "the player is told when a terminal may have cut a pasted line" with scenar
 }
 
 test "the player is told of a cut line that had no Enter, or has no words left" with scenarios {
-  with_tool(() => {
+  with_tool(files, () => {
     process = start_command("", has_terminal: true)
     process.type_text(each("word ".repeat(819), " ".repeat(4095) + "\n", "1".repeat(4095) + "\n"))
     process.close_input()
@@ -99,14 +93,14 @@ test "the player is told of a cut line that had no Enter, or has no words left" 
 }
 
 test "a pipe cuts no line, so it gets no warning" with scenarios {
-  with_tool(() => {
+  with_tool(files, () => {
     shown = run_command("", input: "word ".repeat(1200) + "\n.\n").stdout
     expect shown.contains("1,200 of 1,200 words") and not shown.contains("may have cut")
   })
 }
 
 test "a hole mark in the text stays, and a pipe's end closes the book" with scenarios {
-  with_tool(() => {
+  with_tool(files, () => {
     ended = run_command("--seed 1", input: "The ░░░ cat.\n")
     expect ended.exit_code == 0 and ended.stdout.contains("2 of 2 words left")
     expect ended.stdout.contains("\n      The ░░░ cat.\n")
@@ -115,7 +109,7 @@ test "a hole mark in the text stays, and a pipe's end closes the book" with scen
 }
 
 test "a heading of Story is text" with scenarios {
-  with_tool(() => {
+  with_tool(files, () => {
     input = "Story\n\nOnce there was a cat who could not\nsleep\n.\neat story\nquit\n"
     shown = run_command("--seed 1", input: input).stdout
     expect shown.contains(
@@ -127,7 +121,7 @@ test "a heading of Story is text" with scenarios {
 }
 
 test "an indented dot is text" with scenarios {
-  with_tool(() => {
+  with_tool(files, () => {
     input = "She waited\n   .\nand then said\nquit\n.  \r\neat quit\nquit\n"
     shown = run_command("--seed 1", input: input).stdout
     expect shown.contains(
@@ -185,11 +179,12 @@ test "all that's pasted is text, and only what follows is commands" (
   lines: List<Pasted>,
   has_cr: Bool,
 ) with scenarios {
-  with_tool(() => expect_same_as_file(lines, if has_cr { "\r\n" } else { "\n" }))
+  with_tool(files, () => expect_same_as_file(lines, if has_cr { "\r\n" } else { "\n" }))
 }
 
 test "each kind of line has its meaning, at the start of a paste and inside one" with scenarios {
   with_tool(
-    () => expect_same_as_file([each(Pasted.blanks, :sleep), each(Pasted.all), :sleep], "\n")
+    files,
+    () => expect_same_as_file([each(Pasted.blanks, :sleep), each(Pasted.all), :sleep], "\n"),
   )
 }

@@ -2,7 +2,7 @@
 // them after each. The model takes only its cravings from the game, since those are random.
 import random
 import ./game { Game }
-import ./play
+import ./helpers { game_on, replies }
 
 table Food | text: Str          | is_treat: Bool {
   a        | "a"                | false
@@ -182,40 +182,43 @@ fn Model.page(self) -> List<Text> {
   lines
 }
 
-fn Game.says(edit self, line: Str) -> List<Text> { play.answer(edit self, line).lines }
-
 fn obey(edit state: Game, edit model: Model, order: Order) {
   match order {
     :eat(first, second) => {
-      reply = state.says("eat {first.text} {second.text}")
+      reply = replies(edit state, "eat {first.text} {second.text}")
       if model.eat(first) {
         _ = model.eat(second)
         expect reply.join("\n").contains(model.page()[model.row..model.row + 2].join("\n"))
       }
     }
     :go(food) => {
-      _ = state.says(if food is :down { `go "down"` } else { "go {food.text}" })
+      _ = replies(edit state, if food is :down { `go "down"` } else { "go {food.text}" })
       if model.nearest(food) is some(word) { model.walk(word.row, word.column) }
     }
     :move(way, count) | :go_along(way, count) => {
-      _ = state.says("{if order is :go_along(_, _) { "go " } else { "" }}{way.name} {count}")
+      _ = replies(
+        edit state,
+        "{if order is :go_along(_, _) { "go " } else { "" }}{way.name} {count}",
+      )
       model.walk(
         (model.row + way.rows * count).clamp(0, model.height - 1),
         (model.column + way.columns * count).clamp(-2, 59),
       )
     }
     :spit(letter) => {
-      reply = state.says("spit {letter.name}")
+      reply = replies(edit state, "spit {letter.name}")
       has_spat = model.spit(letter.name.char_list()[0])
       expect reply[0].starts_with("Ptui!") == has_spat
     }
     :sleep => {
-      _ = state.says("sleep")
+      _ = replies(edit state, "sleep")
       model.sleep(state.body.craving)
     }
     :idle => {
-      for line in ["sniff", "worm", "help", "dance", "eat owl"] { _ = state.says(line) }
-      for line in ["go owl", "up 0", "go down 0", "go 2 down", "go a 3"] { _ = state.says(line) }
+      for line in ["sniff", "worm", "help", "dance", "eat owl"] { _ = replies(edit state, line) }
+      for line in ["go owl", "up 0", "go down 0", "go 2 down", "go a 3"] {
+        _ = replies(edit state, line)
+      }
     }
   }
 }
@@ -229,18 +232,18 @@ fn expect_same(edit state: Game, model: Model) {
     == model.tastes.values()
 
   page = model.page()
-  expect state.says("page") == page
+  expect replies(edit state, "page") == page
 
   // A day's view has 19 rows, with the worm's as near to the middle as it can be.
   top = max(min(model.row - 9, model.height - 19), 0)
-  shown =
-    state.says("look").filter(line => line.get(0) is some(' ' | '~') and not line.contains("("))
+  shown = replies(edit state, "look")
+    .filter(line => line.get(0) is some(' ' | '~') and not line.contains("("))
   expect shown == page[top..].first_items(20)
 }
 
 fn play_both(lines: [Line], orders: [Order], seed: Int) -> Model {
   text = lines.map(line => line.map(food => food.text).join(", ")).join("\n")
-  var state = game.hatch(text, random.new(seed)) else panic("the text has words")
+  var state = game_on(text, seed)
   var model = Model(lines)
   model.crave(state.body.craving)
   for order in orders {

@@ -1,15 +1,9 @@
 // Names words in every script as a player would, and looks at what the worm then eats.
-import random
 import unicode
 import ./commands
-import ./game { Game }
+import ./helpers { game_if_any, game_on, replies }
 import ./layout
 import ./page { Page }
-import ./play
-
-fn game_on(text: Str) -> Game? { game.hatch(text, random.new(1)) }
-
-fn Game.says(edit self, line: Str) -> List<Text> { play.answer(edit self, line).lines }
 
 fn characters_where(test: fn(Char) -> Bool) -> List<Char> {
   var found = List<Char>()
@@ -32,10 +26,10 @@ fn lookalikes() -> List<(Text, Text)> {
 test "naming a word feeds the worm that word's letters, whatever else is nearer" {
   for (letter, other) in lookalikes() {
     for text in ["x{letter}\nx{other}", "x{other}\nx{letter}"] {
-      fresh = game_on(text) else panic("x is a word")
+      fresh = game_on(text)
       for plot in fresh.page.plots {
         var state = copy fresh
-        _ = state.says("eat {plot.word.spelling}")
+        _ = replies(edit state, "eat {plot.word.spelling}")
         expect state.body.stomach == plot.word.letters
       }
     }
@@ -44,14 +38,14 @@ test "naming a word feeds the worm that word's letters, whatever else is nearer"
 
 test "a word that's sniffed out gives its letter, for the steps that were listed" {
   for (letter, other) in lookalikes() {
-    var fresh = game_on("{other}\n{letter}") else continue
-    for hint in fresh.says("sniff")[1..] {
+    var fresh = game_if_any("{other}\n{letter}") else continue
+    for hint in replies(edit fresh, "sniff")[1..] {
       (wanted, some(menu)) = hint.trim().cut_text(": ") else panic("a hint names its letter")
       for item in menu.split_text(", ") {
         expect item != "out of reach today"
         (word, some(steps)) = item.cut(' ') else panic("a word is listed with its steps")
         var state = copy fresh
-        _ = state.says("eat {word}")
+        _ = replies(edit state, "eat {word}")
         expect state.body.stomach.any(eaten => "{eaten}" == wanted)
         expect "({fresh.steps_left - state.steps_left})" == steps
       }
@@ -63,9 +57,9 @@ test "a capital has the name and the taste of its small letter" {
   for capital in characters_where(c => unicode.is_letter(c) and unicode.lower_char(c) != c) {
     spellings: List<Text> = ["{capital}", "{unicode.lower_char(capital)}"]
     for (shown, typed) in [(spellings[0], spellings[1]), (spellings[1], spellings[0])] {
-      var state = game_on(shown) else panic("a letter is a word")
-      other = game_on(typed) else panic("a letter is a word")
-      _ = state.says("eat {typed}")
+      var state = game_on(shown)
+      other = game_on(typed)
+      _ = replies(edit state, "eat {typed}")
       expect state.body.stomach == other.page.plots[0].word.letters
       expect state.body.stomach.sorted() == other.body.craving.sorted()
     }
@@ -105,25 +99,23 @@ test "typing a row as it looks eats all of it, whatever is hidden there" {
     each(("", "it's 葛"), ("i", "t's 葛"), ("it", "'s 葛"), ("it'", "s 葛"), ("it's 葛", ""))
   copies = each(1, 2)
   for hidden in characters_where(c => unicode.is_default_ignorable(c)) {
-    var state = game_on(before + "{hidden}".repeat(copies) + after) else panic("it has words")
-    _ = state.says("eat {as_seen(state.page.row_text(0))}")
+    var state = game_on(before + "{hidden}".repeat(copies) + after)
+    _ = replies(edit state, "eat {as_seen(state.page.row_text(0))}")
     expect state.body.stomach == "its葛".char_list() and state.page.words_left() == 0
   }
 }
 
-fn game_with_words(text: Str) -> Game { game_on(text) else panic("the text has words") }
-
 test "an apostrophe that's typed curling the wrong way doesn't split its word" {
-  var state = game_with_words("It's late, and it is dark.\n")
-  expect state.says("eat it‘s")[..3]
+  var state = game_on("It's late, and it is dark.\n")
+  expect replies(edit state, "eat it‘s")[..3]
     == [`The worm tunnels 1 step and eats "It's".`, "", "      ░░░░ late, and it is dark."]
   expect state.steps_left == 6 and state.bites_left == 2
 }
 
 test "on the page, ‘ is an apostrophe inside a word, and punctuation elsewhere" {
-  var state = game_with_words("It‘s late, ‘and’ dark in Hawai‘i.\n")
-  expect state.says("eat s") == [`There's no "s" on this page.`]
-  expect state.says("eat it's and hawai’i")[..5] == [
+  var state = game_on("It‘s late, ‘and’ dark in Hawai‘i.\n")
+  expect replies(edit state, "eat s") == [`There's no "s" on this page.`]
+  expect replies(edit state, "eat it's and hawai’i")[..5] == [
     `The worm tunnels 1 step and eats "It‘s".`,
     `The worm tunnels 2 steps and eats "and".`,
     `The worm tunnels 3 steps and eats "Hawai‘i".`,
@@ -163,19 +155,19 @@ test "an apostrophe's shape changes no word, on the page or typed" (
   expect names_and_spots(curled) == names_and_spots(straight)
 
   for text in [straight, curled] {
-    var one = game_on(text) else continue
+    var one = game_if_any(text) else continue
     var other = copy one
-    _ = one.says("eat {straight}")
-    _ = other.says("eat {curled}")
+    _ = replies(edit one, "eat {straight}")
+    _ = replies(edit other, "eat {curled}")
     expect one.page.plots == other.page.plots and one.body == other.body
   }
 }
 
 test "Ĳ and ĳ are set as two letters, and œ stays whole" {
-  var state = game_with_words("Ĳs ﬁn ĳs œuf\n")
+  var state = game_on("Ĳs ﬁn ĳs œuf\n")
   expect state.page.row_text(0) == "IJs fin ijs œuf" and state.body.craving == "œij".char_list()
-  expect state.says("eat oeuf") == [`There's no "oeuf" on this page.`]
-  expect state.says("eat ijs ĳs")[..4] == [
+  expect replies(edit state, "eat oeuf") == [`There's no "oeuf" on this page.`]
+  expect replies(edit state, "eat ijs ĳs")[..4] == [
     `The worm tunnels 1 step and eats "IJs".`,
     `The worm tunnels 2 steps and eats "ijs".`,
     "",
@@ -183,13 +175,13 @@ test "Ĳ and ĳ are set as two letters, and œ stays whole" {
   ]
 
   expect state.body.stomach == "ijsijs".char_list()
-  expect state.says("spit ĳ") == ["Spit what? Name one letter, as in: spit e"]
+  expect replies(edit state, "spit ĳ") == ["Spit what? Name one letter, as in: spit e"]
 }
 
 test "Arabic from a PDF is eaten by typing its plain letters" {
-  var state = game_with_words("\u{633}\u{fefc}\u{645} \u{fe91}\u{fe8e}\u{fe8f} end\n")
+  var state = game_on("\u{633}\u{fefc}\u{645} \u{fe91}\u{fe8e}\u{fe8f} end\n")
   expect state.page.row_text(0) == "سلام باب end"
-  _ = state.says("eat سلام باب")
+  _ = replies(edit state, "eat سلام باب")
   expect state.page.row_text(0) == "░░░░ ░░░ end" and state.body.stomach == "سلامباب".char_list()
 }
 
@@ -217,9 +209,9 @@ test "any other letter stays whole" {
 }
 
 test "a capital and its mark count as the one small letter that they make" {
-  var state = game_with_words("H\u{331}olon τῶν ẖolon τῶν\n")
+  var state = game_on("H\u{331}olon τῶν ẖolon τῶν\n")
   expect state.body.craving == "ῶoẖ".char_list()
-  expect state.says("eat ẖolon τῶν")[..4] == [
+  expect replies(edit state, "eat ẖolon τῶν")[..4] == [
     "The worm tunnels 1 step and eats \"H\u{331}olon\".",
     `The worm tunnels 1 step and eats "τῶν".`,
     "",
@@ -227,22 +219,22 @@ test "a capital and its mark count as the one small letter that they make" {
   ]
 
   expect state.body.stomach == "ẖolonτῶν".char_list()
-  expect state.says("spit Ω\u{342}")[0] == `Ptui! The worm spits out every "ῶ".`
-  expect state.says("spit h") == [`There's no "h" in its stomach.`]
-  expect state.says("spit H\u{331}")[0] == `Ptui! The worm spits out every "ẖ".`
+  expect replies(edit state, "spit Ω\u{342}")[0] == `Ptui! The worm spits out every "ῶ".`
+  expect replies(edit state, "spit h") == [`There's no "h" in its stomach.`]
+  expect replies(edit state, "spit H\u{331}")[0] == `Ptui! The worm spits out every "ẖ".`
   expect state.body.stomach == "olonτν".char_list()
 }
 
 test "a capital with a mark shares its small letter's tastes" {
-  var state = game_with_words("H\u{331}a ẖa H\u{331}A")
-  expect state.says("eat ẖa ẖa ẖa").has(`From now on, it loves "ẖa".`)
+  var state = game_on("H\u{331}a ẖa H\u{331}A")
+  expect replies(edit state, "eat ẖa ẖa ẖa").has(`From now on, it loves "ẖa".`)
 }
 
 // The spellings have to be one word with one set of letters, whichever is shown or typed.
 fn expect_one_word(one: Str, other: Str) {
   for (shown, typed) in [(one, other), (other, one)] {
-    var state = game_with_words(shown)
-    _ = state.says("eat {typed}")
+    var state = game_on(shown)
+    _ = replies(edit state, "eat {typed}")
     expect state.page.words_left() == 0
     expect state.body.stomach == Page(typed).plots[0].word.letters
   }
@@ -283,8 +275,8 @@ test "case doesn't matter, whatever marks a letter has" {
 
 test "a joiner between two vowel marks doesn't have to be typed" {
   word = "\u{5dc}\u{5b7}\u{34f}\u{5b4}\u{5dd}"
-  var state = game_with_words("{word} end\n")
-  expect state.says("eat \u{5dc}\u{5b7}\u{5b4}\u{5dd}")[..3]
+  var state = game_on("{word} end\n")
+  expect replies(edit state, "eat \u{5dc}\u{5b7}\u{5b4}\u{5dd}")[..3]
     == ["The worm tunnels 1 step and eats \"{word}\".", "", "      ░░ end"]
   expect state.body.stomach == ['\u{5dc}', '\u{5dd}']
 }

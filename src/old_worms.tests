@@ -1,10 +1,9 @@
 // Comes back to worms that were saved before the rules for setting a page changed. Players have
 // such files, so keep these as they are.
 import codec
-import random
 import server/scenarios { run_command }
-import ./game
-import ./main
+import ./game { Game }
+import ./helpers { game_on, graze_to_the_end, replies, with_tool }
 import ./page { Spot }
 import ./play
 import ./saved { Worm }
@@ -46,17 +45,23 @@ fn open(file: Str) -> Worm {
   saved.decode(contents_of(file)) else panic("it didn't come back")
 }
 
-// Saves and opens the worm after each line, as if each had a sitting of its own.
-fn says(edit worm: Worm, line: Str) -> List<Text> {
-  lines = play.answer(edit worm.state, line).lines
-  worm = saved.decode(saved.encode(worm)) else panic("it didn't come back")
+// Saves the worm after the line and opens it again, as if each line had a sitting of its own.
+fn Worm.sitting(edit self, line: Str) -> List<Text> {
+  lines = replies(edit @state, line)
+  @state = reopened(@text, @state)
   lines
+}
+
+fn reopened(text: Str, state: Game) -> Game {
+  worm = saved.decode(saved.encode(Worm { text, state })) else panic("it didn't come back")
+  expect worm.text == text
+  worm.state
 }
 
 // The lines of the day's view that show the page, the worm's place and its letters.
 fn as_left(file: Str) -> List<Text> {
   var worm = open(file)
-  says(edit worm, "look")
+  worm.sitting("look")
     .filter(line => ["==", " ", "Craves", "Stomach"].any(start => line.starts_with(start)))
     .map(line => Text(line.trim_prefix("      ").trim_chars("=")))
 }
@@ -103,24 +108,19 @@ test "an old worm has its page, holes, place and letters as they were left" {
 test "an old worm meets its craving and becomes a moth, with each word typed as it's shown" {
   var worm = open(each(apostrophes, chinese, ligatures, marks))
   craving = copy worm.state.body.craving
-  for _ in 0..80 {
-    if worm.state.is_moth() { break }
-    for _ in 0..3 {
-      at = game.nearest_where(worm.state.page, worm.state.spot, _ => true) else break
-      shown = worm.state.page.plots[at].shown()
-      for verb in ["go", "eat"] { _ = says(edit worm, "{verb} {shown}") }
-    }
-
-    _ = says(edit worm, "sleep")
-  }
+  graze_to_the_end(edit worm.state, 80, (edit state, line) => {
+    reply = play.answer(edit state, line)
+    state = reopened(worm.text, state)
+    reply
+  })
 
   expect worm.state.is_moth() and worm.state.body.segments[0] == craving
 }
 
 test "an old worm eats both parts of a word that ‘ split, and no other copy of them" {
   var worm = open(apostrophes)
-  _ = says(edit worm, "go and")
-  expect says(edit worm, "eat {each("it‘s", "IT'S", "it’s")}")[..4] == [
+  _ = worm.sitting("go and")
+  expect worm.sitting("eat {each("it‘s", "IT'S", "it’s")}")[..4] == [
     `The worm tunnels 1 step and eats "it".`,
     `The worm tunnels 1 step and eats "s".`,
     "",
@@ -130,50 +130,50 @@ test "an old worm eats both parts of a word that ‘ split, and no other copy of
 
 test "an old worm goes to the nearest copy of a word, whether or not ‘ split it" {
   var worm = open(apostrophes)
-  _ = says(edit worm, "go it‘s")
+  _ = worm.sitting("go it‘s")
   expect worm.state.spot == Spot { row: 0, column: 0 }
-  _ = says(edit worm, "right 2")
-  expect says(edit worm, "eat it‘s")[0] == `The worm tunnels 1 step and eats "It's".`
+  _ = worm.sitting("right 2")
+  expect worm.sitting("eat it‘s")[0] == `The worm tunnels 1 step and eats "It's".`
 }
 
 test "an old worm takes no bite for a word that's half eaten" {
   var worm = open(apostrophes)
-  expect says(edit worm, "eat hawai‘i") == [`There's no "hawai‘i" on this page.`]
-  expect says(edit worm, "eat ‘i")[0] == `The worm tunnels 1 step and eats "i".`
+  expect worm.sitting("eat hawai‘i") == [`There's no "hawai‘i" on this page.`]
+  expect worm.sitting("eat ‘i")[0] == `The worm tunnels 1 step and eats "i".`
 }
 
 test "an old worm eats a ligature that's typed as it's shown, before nearer plain letters" {
   var worm = open(ligatures)
-  _ = says(edit worm, "eat ĳs ĳs")
+  _ = worm.sitting("eat ĳs ĳs")
   expect worm.state.body.stomach == "ĳsĳsijs".char_list()
 }
 
 test "an old worm eats a ligature that's typed as plain letters, and meets its craving" {
   var worm = open(ligatures)
-  _ = says(edit worm, "eat ijs سلام")
+  _ = worm.sitting("eat ijs سلام")
   expect worm.state.page.row_text(0) == "░░ fin ░░░ ĳs ░░░" and worm.state.body.missing().is_empty()
 }
 
 test "an old worm finds a capital with a mark by its small letter, and gets the letters it knew" {
   var worm = open(marks)
-  _ = says(edit worm, "eat ẖa ẖa")
+  _ = worm.sitting("eat ẖa ẖa")
   expect worm.state.page.row_text(0).starts_with("░░ ░░ ░░ e")
   expect worm.state.body.stomach == "haẖaha".char_list()
 }
 
 test "an old worm finds a word without its joiner, and gets the letters that it craves" {
   var worm = open(marks)
-  _ = says(edit worm, "eat é \u{5dc}\u{5b7}\u{5b4}\u{5dd}")
+  _ = worm.sitting("eat é \u{5dc}\u{5b7}\u{5b4}\u{5dd}")
   expect worm.state.page.words_left() == 3 and worm.state.body.missing().is_empty()
 }
 
 test "an old worm can spit out a ligature that it ate" {
   var worm = open(ligatures)
-  expect says(edit worm, "spit Ĳ")[0] == `Ptui! The worm spits out every "ĳ".`
+  expect worm.sitting("spit Ĳ")[0] == `Ptui! The worm spits out every "ĳ".`
 }
 
 test "an old worm's file isn't written until the worm changes" with scenarios {
-  scenarios.run(main.main, autostart: false, () => {
+  with_tool([], () => {
     scenarios.write_file("pip.worm", contents_of(apostrophes))
     expect run_command("--worm pip", input: "look\nsniff\neat owl\nquit\n").exit_code == 0
     expect scenarios.read_file_bytes("pip.worm") == contents_of(apostrophes)
@@ -184,6 +184,6 @@ test "an old worm's file isn't written until the worm changes" with scenarios {
 }
 
 test "on an old page, a quotation mark after Chinese isn't part of the word that follows" {
-  var state = game.hatch("说‘it‘s’", random.new(1), :first) else panic("the text has words")
-  expect play.answer(edit state, "eat it‘s").lines.has("      说‘░░‘░’")
+  var state = game_on("说‘it‘s’", edition: :first)
+  expect replies(edit state, "eat it‘s").has("      说‘░░‘░’")
 }

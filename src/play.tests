@@ -1,32 +1,27 @@
 import random
+import ./helpers { game_if_any, game_on, graze_to_the_end, says }
 import ./story
-
-fn game_on(text: Str) -> Game {
-  game.hatch(text, random.new(1)) else panic("the test's text has words")
-}
-
-fn Game.says(edit self, line: Str) -> Text { answer(edit self, line).lines.join("\n") }
 
 test "a meal stops at the first word that's refused" {
   var state = game_on("one two three")
-  expect state.says("eat one four two").starts_with(
+  expect says(edit state, "eat one four two").starts_with(
     "The worm tunnels 1 step and eats \"one\".\nThere's no \"four\" on this page.\n\n      ░░░ two three\n"
   )
 }
 
 test "each refusal is explained" {
   var state = game_on("a b c d\nincomprehensibilities" + "\n1".repeat(20) + "\nfar")
-  expect state.says("eat far") == "\"far\" is 23 steps away, and the worm has 7 left today."
-  expect state.says("eat a b c d").contains("has had its fill")
-  expect state.says("eat a") == "There's only a hole where \"a\" used to be."
-  _ = state.says("sleep")
-  expect state.says("eat incomprehensibilities").contains("have clogged its stomach")
-  expect state.says("eat d") == "The worm is too clogged to face \"d\". Let it sleep."
+  expect says(edit state, "eat far") == "\"far\" is 23 steps away, and the worm has 7 left today."
+  expect says(edit state, "eat a b c d").contains("has had its fill")
+  expect says(edit state, "eat a") == "There's only a hole where \"a\" used to be."
+  _ = says(edit state, "sleep")
+  expect says(edit state, "eat incomprehensibilities").contains("have clogged its stomach")
+  expect says(edit state, "eat d") == "The worm is too clogged to face \"d\". Let it sleep."
 }
 
 test "the night's news comes before the next day" {
   var state = game_on("ooo o")
-  _ = state.says("eat ooo")
+  _ = says(edit state, "eat ooo")
   expect answer(edit state, "sleep").lines[..3] == [
     "The worm curls up between the lines.",
     "In the night it grows a new segment: (o)!",
@@ -43,38 +38,38 @@ test "whatever is typed gets an answer that's safe to print" (verb: Bool, line: 
 
 test "the worm says how far it got" {
   var state = game_on("a" + "\n1".repeat(20) + "\nfar")
-  expect state.says("up") == "The worm bumps into the edge of the page."
-  expect state.says("go a").starts_with("The worm tunnels 1 step.\n")
-  expect state.says("go a") == "The worm is already there."
-  expect state.says("go b") == "There's no \"b\" on this page."
-  expect state.says("down 2").starts_with("The worm tunnels 2 steps.\n")
-  expect state.says("go far").starts_with("The worm tunnels 4 steps, with 15 still to go.\n")
-  expect state.says("right") == "The worm is too tired to tunnel. Let it sleep."
+  expect says(edit state, "up") == "The worm bumps into the edge of the page."
+  expect says(edit state, "go a").starts_with("The worm tunnels 1 step.\n")
+  expect says(edit state, "go a") == "The worm is already there."
+  expect says(edit state, "go b") == "There's no \"b\" on this page."
+  expect says(edit state, "down 2").starts_with("The worm tunnels 2 steps.\n")
+  expect says(edit state, "go far").starts_with("The worm tunnels 4 steps, with 15 still to go.\n")
+  expect says(edit state, "right") == "The worm is too tired to tunnel. Let it sleep."
 }
 
 test "a new taste is announced, and listed with the worm" {
   var state = game_on("ox ox ox ox")
-  expect state.says("eat ox ox ox").contains("\nFrom now on, it loves \"ox\".\n")
-  expect state.says("worm") == "   ~(o_o)\nLoves    \"ox\""
-  _ = state.says("sleep")
-  expect state.says("eat ox").contains("A favorite!")
+  expect says(edit state, "eat ox ox ox").contains("\nFrom now on, it loves \"ox\".\n")
+  expect says(edit state, "worm") == "   ~(o_o)\nLoves    \"ox\""
+  _ = says(edit state, "sleep")
+  expect says(edit state, "eat ox").contains("A favorite!")
 }
 
 test "treats, loathed words and fasts are each remarked on" {
   var state = game_on("red banana banana banana banana")
-  expect state.says("eat red").contains("\nAn adjective! It licks up every crumb.\n")
-  _ = state.says("sleep")
-  expect state.says("sleep").starts_with("The worm curls up between the lines, unfed.\n")
-  expect state.says("eat banana banana banana").contains("it loathes \"banana\"")
-  for _ in 0..2 { _ = state.says("sleep") }
-  expect state.says("eat banana").contains("\nUgh. It swallows with its eyes shut.\n")
+  expect says(edit state, "eat red").contains("\nAn adjective! It licks up every crumb.\n")
+  _ = says(edit state, "sleep")
+  expect says(edit state, "sleep").starts_with("The worm curls up between the lines, unfed.\n")
+  expect says(edit state, "eat banana banana banana").contains("it loathes \"banana\"")
+  for _ in 0..2 { _ = says(edit state, "sleep") }
+  expect says(edit state, "eat banana").contains("\nUgh. It swallows with its eyes shut.\n")
 }
 
 test "the night after the last word, the worm becomes a moth" {
   var state = game_on("o, o!")
-  _ = state.says("eat o")
+  _ = says(edit state, "eat o")
   expect not answer(edit state, "sleep").is_last
-  expect state.says("eat o").contains("That was the last word.")
+  expect says(edit state, "eat o").contains("That was the last word.")
   reply = answer(edit state, "sleep")
   expect reply.is_last
   expect reply.lines.has("      ░, ░!")
@@ -82,26 +77,15 @@ test "the night after the last word, the worm becomes a moth" {
   expect reply.lines.has("It ate 2 words and grew 2 segments.")
 }
 
-// Heads for the nearest word three times a day, with no thought for cravings or clogs.
-fn Game.graze_to_the_end(edit self) {
-  for _ in 0..10 * @page.plots.size + @page.rows.size {
-    for _ in 0..3 {
-      at = game.nearest_where(@page, @spot, _ => true) else break
-      word = copy @page.plots[at].word.spelling
-      _ = @says("go \"{word}\"")
-      _ = @says("eat {word}")
-    }
-
-    if answer(edit self, "sleep").is_last { return }
-  }
-
-  panic("the game didn't end")
+fn expect_eaten_up(edit state: Game) {
+  max_days = 10 * state.page.plots.size + state.page.rows.size
+  graze_to_the_end(edit state, max_days, (edit grazing, line) => answer(edit grazing, line))
+  expect state.page.words_left() == 0
 }
 
 test "any text can be eaten to its end" (text: Text, seed: u8) {
-  var state = game.hatch(text, random.new(seed)) else return
-  state.graze_to_the_end()
-  expect state.page.words_left() == 0
+  var state = game_if_any(text, seed) else return
+  expect_eaten_up(edit state)
 }
 
 test "a story can be eaten to its end, in any script" {
@@ -113,40 +97,39 @@ test "a story can be eaten to its end, in any script" {
       "本を食べる। किताब, می\u{200c}خورد 책벌레",
     )
   )
-  state.graze_to_the_end()
-  expect state.page.words_left() == 0
+  expect_eaten_up(edit state)
 }
 
 test "naming Maße doesn't eat Masse" {
   var state = game_on("Masse\nMaße")
-  expect state.says("eat Maße").starts_with("The worm tunnels 2 steps and eats \"Maße\".\n")
+  expect says(edit state, "eat Maße").starts_with("The worm tunnels 2 steps and eats \"Maße\".\n")
 }
 
 test "a nearer ss doesn't put ß out of reach" {
   var state = game_on("ss\nß")
-  expect state.says("sniff").lines().has("  ß: ß (2)")
+  expect says(edit state, "sniff").lines().has("  ß: ß (2)")
 }
 
 test "a word that's printed with a ligature feeds the worm the letters that were typed" {
   var state = game_on("ﬁne oﬃce")
-  _ = state.says("eat fine office")
+  _ = says(edit state, "eat fine office")
   expect state.body.stomach == "fineoffice".char_list()
 }
 
 test "İ is a capital like any other" {
   var state = game_on("İki")
   expect state.body.craving.sorted() == ['i', 'k']
-  expect state.says("eat iki").contains("eats \"İki\"")
+  expect says(edit state, "eat iki").contains("eats \"İki\"")
 }
 
 test "an invisible character doesn't hide a word from the player" {
   var state = game_on("book\u{2060}worm 葛\u{e0100} ℹ\u{fe0f}")
-  expect state.says("eat bookworm 葛 ℹ").contains("That was the last word.")
+  expect says(edit state, "eat bookworm 葛 ℹ").contains("That was the last word.")
 }
 
 test "an invisible character isn't a word to eat" {
   var state = game_on("ox \u{3164}")
-  expect state.says("eat ox").contains("That was the last word.")
+  expect says(edit state, "eat ox").contains("That was the last word.")
 }
 
 const tale_with_directions = """
@@ -166,7 +149,7 @@ test "go takes a direction, whether or not that's a word on the page" {
     ("g right 2", "2 steps", 2, 10),
     ("go left 2", "1 step", 2, 4),
   ] {
-    expect state.says(line).starts_with("The worm tunnels {steps}.\n")
+    expect says(edit state, line).starts_with("The worm tunnels {steps}.\n")
     expect state.spot == Spot { row, column }
   }
 
@@ -175,13 +158,13 @@ test "go takes a direction, whether or not that's a word on the page" {
 
 test "a go that can't be followed costs nothing" {
   var state = game_on(tale_with_directions)
-  expect state.says("go up") == "The worm bumps into the edge of the page."
+  expect says(edit state, "go up") == "The worm bumps into the edge of the page."
   for line in ["go down 0", "go down two"] {
-    expect state.says(line) == "How far? Give a few steps, as in: down 3"
+    expect says(edit state, line) == "How far? Give a few steps, as in: down 3"
   }
 
   for line in ["go 2 down", "go cat 3"] {
-    expect state.says(line)
+    expect says(edit state, line)
       == "Go where? Name one word on the page, or say up, down, left or right."
   }
 
@@ -190,12 +173,12 @@ test "a go that can't be followed costs nothing" {
 
 test "a direction is a word in quotes, or after eat" {
   var state = game_on(tale_with_directions)
-  expect state.says("help").contains(`go "down"`)
-  expect state.says(`go "down"`).starts_with("The worm tunnels 6 steps.\n")
+  expect says(edit state, "help").contains(`go "down"`)
+  expect says(edit state, `go "down"`).starts_with("The worm tunnels 6 steps.\n")
   expect state.spot == Spot { row: 3, column: 13 }
-  _ = state.says("sleep")
-  expect state.says("eat up").starts_with("The worm tunnels 3 steps and eats \"up\".\n")
-  expect state.says("go hen.").starts_with("The worm tunnels 1 step.\n")
+  _ = says(edit state, "sleep")
+  expect says(edit state, "eat up").starts_with("The worm tunnels 3 steps and eats \"up\".\n")
+  expect says(edit state, "go hen.").starts_with("The worm tunnels 1 step.\n")
   expect state.spot == Spot { row: 1, column: 13 }
 }
 
@@ -217,14 +200,14 @@ table Thing  | text: Str | is_direction: Bool {
 
 test "go means a direction or one word, and nothing else moves the worm" {
   var start = game_on("left right\n1\n1\n1\nupright down go up")
-  for line in ["down 2", "right 2"] { _ = start.says(line) }
+  for line in ["down 2", "right 2"] { _ = says(edit start, line) }
   (verb, space, ending) = (each("go", "G"), each(" ", "\t\u{a0}"), each("", " 1"))
   for first in Thing.all {
     for second in Thing.all.map(thing => thing.text) + [""] {
       rest = "{first.text}{space}{second}{ending}"
       var state = copy start, twin = copy start
       expected = if first.is_direction {
-        twin.says(rest)
+        says(edit twin, rest)
       } else if second.is_empty()
           and ending.is_empty()
           and first is not :count | :bad_count | :mark {
@@ -233,7 +216,7 @@ test "go means a direction or one word, and nothing else moves the worm" {
         "Go where? Name one word on the page, or say up, down, left or right."
       }
 
-      expect state.says("{verb}{space}{rest}") == expected
+      expect says(edit state, "{verb}{space}{rest}") == expected
       expect view.day(state) == view.day(twin)
     }
   }
@@ -241,8 +224,8 @@ test "go means a direction or one word, and nothing else moves the worm" {
 
 test "spitting is followed by the short view, and help explains it" {
   var state = game_on(tale_with_directions)
-  _ = state.says("eat the cat")
-  expect state.says("spit t") == """
+  _ = says(edit state, "eat the cat")
+  expect says(edit state, "spit t") == """
     Ptui! The worm spits out every "t".
 
           ░░░ ░░░ woke up.
@@ -254,13 +237,13 @@ test "spitting is followed by the short view, and help explains it" {
     Treats   red (2)
     Today    4 steps and 1 bite left
     """
-  expect state.says("spit t") == `There's no "t" in its stomach.`
-  expect state.says("help").contains("\nspit LETTER ")
+  expect says(edit state, "spit t") == `There's no "t" in its stomach.`
+  expect says(edit state, "help").contains("\nspit LETTER ")
 }
 
 fn Game.refuses(edit self, line: Str, reason: Str) {
   before = view.day(self)
-  expect @says(line) == reason
+  expect says(edit self, line) == reason
   expect view.day(self) == before
 }
 
@@ -268,12 +251,12 @@ test "a spit's refusals come in order, and cost nothing" {
   var state = game_on(tale_with_directions)
   spit_what = "Spit what? Name one letter, as in: spit e"
   state.refuses("spit t", `There's no "t" in its stomach.`)
-  _ = state.says("eat cat")
+  _ = says(edit state, "eat cat")
   for line in ["spit", "spit ca", "spit c a", "spit 3"] { state.refuses(line, spit_what) }
   state.refuses("spit Z", `There's no "z" in its stomach.`)
 
-  for line in ["down 4", "up 1"] { _ = state.says(line) }
-  expect state.says("spit c").ends_with("0 steps and 2 bites left")
+  for line in ["down 4", "up 1"] { _ = says(edit state, line) }
+  expect says(edit state, "spit c").ends_with("0 steps and 2 bites left")
   state.refuses("spit at", spit_what)
   state.refuses("spit c", `There's no "c" in its stomach.`)
   state.refuses("spit a", "The worm is too tired to spit. Let it sleep.")
@@ -281,34 +264,36 @@ test "a spit's refusals come in order, and cost nothing" {
 
 test "a craved letter that's spat out has to be found again" {
   var state = game_on(tale_with_directions)
-  _ = state.says("eat the woke")
-  expect state.says("SPIT  E").contains("still needs y e s\nStomach  [#####.........] \"thwok\"\n")
-  expect state.says("eat red").contains("still needs y s\nStomach  [#######.......] \"thwokred\"\n")
+  _ = says(edit state, "eat the woke")
+  expect says(edit state, "SPIT  E")
+    .contains("still needs y e s\nStomach  [#####.........] \"thwok\"\n")
+  expect says(edit state, "eat red")
+    .contains("still needs y s\nStomach  [#######.......] \"thwokred\"\n")
 }
 
 test "the last of a craved letter is kept, which is the last refusal to be checked" {
   var state = game_on("bee")
-  _ = state.says("eat bee")
+  _ = says(edit state, "eat bee")
   state.refuses("spit E", `The worm craves "e", and there's none left on the page.`)
-  _ = state.says("right 6")
+  _ = says(edit state, "right 6")
   state.refuses("spit e", "The worm is too tired to spit. Let it sleep.")
-  expect state.says("sleep").contains("Be the moth")
+  expect says(edit state, "sleep").contains("Be the moth")
 }
 
 test "a clogged worm can spit until it has room to eat" {
   var state =
     game_on("Mississippi possesses\nsassafras, and a red hen\nwho jumps by the quick river.")
-  _ = state.says("eat Mississippi possesses")
+  _ = says(edit state, "eat Mississippi possesses")
   state.refuses("eat and", `The worm is too clogged to face "and". Let it sleep.`)
-  expect state.says("spit m").contains(`"ississippipossesses" CLOGGED`)
-  expect state.says("spit s").contains("Mood     glum.")
-  expect state.says("eat and").contains("[#############.] \"iiippipoeeand\"\n")
+  expect says(edit state, "spit m").contains(`"ississippipossesses" CLOGGED`)
+  expect says(edit state, "spit s").contains("Mood     glum.")
+  expect says(edit state, "eat and").contains("[#############.] \"iiippipoeeand\"\n")
 }
 
 test "a day of spitting is still a fast, and what was spat out isn't passed" {
   var state = game_on(tale_with_directions)
-  for line in ["eat the cat woke", "sleep", "spit k"] { _ = state.says(line) }
-  expect state.says("sleep").starts_with(
+  for line in ["eat the cat woke", "sleep", "spit k"] { _ = says(edit state, line) }
+  expect says(edit state, "sleep").starts_with(
     "The worm curls up between the lines, unfed.\nIt leaves a little heap of letters: \"oe\".\n"
   )
   expect state.mood() == :glum
@@ -316,8 +301,8 @@ test "a day of spitting is still a fast, and what was spat out isn't passed" {
 
 test "case doesn't matter in spitting, but accents do" {
   var state = game_on("Été fée Червь\nand the café by the red вечер road")
-  _ = state.says("eat été fée червь")
-  expect state.says("spit É").starts_with(`Ptui! The worm spits out every "é".`)
-  expect state.says("spit Ч").starts_with(`Ptui! The worm spits out every "ч".`)
+  _ = says(edit state, "eat été fée червь")
+  expect says(edit state, "spit É").starts_with(`Ptui! The worm spits out every "é".`)
+  expect says(edit state, "spit Ч").starts_with(`Ptui! The worm spits out every "ч".`)
   expect state.body.stomach == "tfeервь".char_list()
 }

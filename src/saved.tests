@@ -1,17 +1,18 @@
 import codec
 import random
+import ./helpers { game_if_any, replies }
 import ./layout { Edition }
 import ./play
 import ./story
 
 fn worm_on(text: Str, seed: Int = 1, edition: Edition = layout.newest) -> Worm? {
-  Worm { text, state: try game.hatch(text, random.new(seed), edition) }
+  Worm { text, state: try game_if_any(text, seed, edition) }
 }
 
 fn fed_worm(edition: Edition = layout.newest) -> Worm {
   var worm = worm_on("ox ox ox ox red café\n", edition: edition) else panic("the text has words")
   for line in ["eat ox ox ox", "sleep", "eat red café", "sleep", "left"] {
-    _ = play.answer(edit worm.state, line)
+    _ = replies(edit worm.state, line)
   }
 
   worm

@@ -1,12 +1,11 @@
-import random
 import system { FakeDisk }
-import ./game
+import ./helpers { game_on }
 
 with Fs, Disk, FileInfo, FileControl = FakeDisk.new()
 
 fn worm_on_day(day: Int) -> Worm {
   text = "The red cat"
-  var state = game.hatch(text, random.new(1)) else panic("the text has words")
+  var state = game_on(text)
   for _ in 1..day { _ = state.sleep() }
   Worm { text, state }
 }

@@ -1,19 +1,11 @@
 // Saves worms and comes back to them, with the real main on a simulated machine.
 import server/scenarios { CommandResult, HostProcess, becomes_true, run_command, start_command }
-import ./main
+import ./helpers { with_tool }
 
 const page = "The cat woke up.\nIt saw a red hen.\nA dog ran by.\nThe sun went down.\nSo did we.\n"
 const junk = "My shopping list\n"
 const hatching = "page.txt --seed 1"
-
-fn with_tool(scene: fn()) {
-  scenarios.run(
-    main.main,
-    autostart: false,
-    files: [("page.txt", page), ("junk.worm", junk)],
-    scene,
-  )
-}
+const files: [(Str, [u8])] = [("page.txt", page), ("junk.worm", junk)]
 
 fn tell(process: HostProcess, lines: Str, expected: Str) {
   seen = process.stdout().size
@@ -26,7 +18,7 @@ fn save_pip() -> CommandResult {
 }
 
 test "saving costs nothing, and the farewell says how to come back" with scenarios {
-  with_tool(() => {
+  with_tool(files, () => {
     ended = save_pip()
     expect ended.exit_code == 0 and ended.stderr == ""
     for part in [
@@ -45,7 +37,7 @@ test "saving costs nothing, and the farewell says how to come back" with scenari
 }
 
 test "save is text in a paste, and needs a name that's good and free" with scenarios {
-  with_tool(() => {
+  with_tool(files, () => {
     _ = save_pip()
     pip = scenarios.read_file_bytes("pip.worm")
     input = "save the cat\n.\nsave\nsave ../pip\nsave my worm\nsave café\n"
@@ -67,7 +59,7 @@ test "save is text in a paste, and needs a name that's good and free" with scena
 fn disk_fault() -> scenarios.DiskFault { each(:full, :error, :error_after(1)) }
 
 test "if the first save fails, play goes on, and the name is still free" with scenarios {
-  with_tool(() => {
+  with_tool(files, () => {
     process = start_command(hatching)
     scenarios.set_disk_fault(disk_fault())
     tell(process, "save pip\n", "Couldn't write pip.worm, so the worm isn't saved.\n\n")
@@ -78,7 +70,7 @@ test "if the first save fails, play goes on, and the name is still free" with sc
 }
 
 test "if a later save fails, the game stops without a reply" with scenarios {
-  with_tool(() => {
+  with_tool(files, () => {
     process = start_command(hatching)
     tell(process, "save pip\n", "Saved from now on.")
     scenarios.set_disk_fault(disk_fault())
@@ -92,7 +84,7 @@ test "if a later save fails, the game stops without a reply" with scenarios {
 }
 
 test "of two games that want one name at once, just one gets it" with scenarios {
-  with_tool(() => {
+  with_tool(files, () => {
     input = "save pip\neat cat\nsleep\n"
     scenarios.check_concurrent(
       hatching,
@@ -106,7 +98,7 @@ test "of two games that want one name at once, just one gets it" with scenarios 
 const second_sitting = "eat saw\neat by\neat ran\nsleep\neat ran\nsleep\nsleep\nsave\n"
 
 test "a worm comes back as it was, without its text, and so does a copy" with scenarios {
-  with_tool(() => {
+  with_tool(files, () => {
     unbroken = run_command(hatching, input: "eat the\neat saw\nsave one\nlook\n{second_sitting}")
     replies = unbroken.stdout.cut_text("--worm one\n\n").1 else panic("it wasn't saved")
     expect replies.starts_with("== Day 1 == 18 of 20 words left ==")
@@ -125,7 +117,7 @@ test "a worm comes back as it was, without its text, and so does a copy" with sc
 }
 
 test "a kept worm is saved after it spits" with scenarios {
-  with_tool(() => {
+  with_tool(files, () => {
     first = start_command(hatching)
     tell(first, "save pip\neat the cat\nspit t\n", "Ptui!")
     first.signal(:kill)
@@ -144,7 +136,7 @@ fn save_ash() -> CommandResult {
 }
 
 test "a worm that's left on a bare page still has to sleep, and then stays a moth" with scenarios {
-  with_tool(() => {
+  with_tool(files, () => {
     _ = save_ash()
     night = run_command("--worm ash", input: "sleep\n").stdout
     expect night.starts_with("You open the book")
@@ -163,7 +155,7 @@ fn expect_refused(arguments: Str, reason: Str) {
 }
 
 test "coming back needs a good name, nothing else, and a whole file" with scenarios {
-  with_tool(() => {
+  with_tool(files, () => {
     _ = save_pip()
     expect_refused("--worm junk", "junk.worm")
     expect_refused("--worm nobody", "nobody.worm")
@@ -182,7 +174,7 @@ test "coming back needs a good name, nothing else, and a whole file" with scenar
 }
 
 test "an open worm is refused until its game is killed" with scenarios {
-  with_tool(() => {
+  with_tool(files, () => {
     first = start_command(hatching)
     tell(first, "save pip\n", "Saved from now on.")
     expect_refused("--worm pip", "pip.worm is open in another game")
@@ -198,7 +190,7 @@ test "an open worm is refused until its game is killed" with scenarios {
 }
 
 test "two games that come back at once never both play" with scenarios {
-  with_tool(() => {
+  with_tool(files, () => {
     _ = save_pip()
     scenarios.check_concurrent(
       "--worm pip",
@@ -211,7 +203,7 @@ test "two games that come back at once never both play" with scenarios {
 }
 
 test "the list has worms, moths and what can't be read" with scenarios {
-  with_tool(() => {
+  with_tool(files, () => {
     _ = save_pip()
     _ = run_command("--worm pip", input: second_sitting)
     _ = save_ash()
@@ -226,7 +218,7 @@ test "the list has worms, moths and what can't be read" with scenarios {
 }
 
 test "the list has only good names in small letters, in order" with scenarios {
-  with_tool(() => {
+  with_tool(files, () => {
     scenarios.remove_file("junk.worm")
     for file in [
       "Copy.worm",
@@ -251,7 +243,7 @@ test "the list has only good names in small letters, in order" with scenarios {
 }
 
 test "the list words its counts as the game does" with scenarios {
-  with_tool(() => {
+  with_tool(files, () => {
     _ = run_command("", input: "word ".repeat(1200) + "\n.\nsave big\n")
     _ = run_command("", input: "word\n.\nsave wee\neat word\n")
     expect run_command("--list").stdout.lines() == [
@@ -269,7 +261,7 @@ fn replies_seen(stdout: Str) -> Int { max(stdout.count(" left\n\n") - 1, 0) }
 
 test "whatever stops a game, its worm comes back as it was last seen, or one command later"
     with scenarios {
-  with_tool(() => {
+  with_tool(files, () => {
     var views = List<Text>()
     for count in 0..=moves.size {
       _ = run_command(hatching, input: "save pip\n" + moves[..count].join(""))

@@ -1,11 +1,11 @@
 // Whole games with the seed 1, played through the real main and compared line for line.
 import server/scenarios { CommandResult, run_command }
-import ./main
+import ./helpers { with_tool }
 
 // Without a text, the game asks for one. Every reply ends with a blank line, and `shown` leaves out
 // the last of those.
 fn expect_game(text: Str?, typed: [Str], shown: Str) {
-  scenarios.run(main.main, autostart: false, () => {
+  with_tool([], () => {
     if text is some(page) { scenarios.write_file("page.txt", page) }
     arguments = if text is none { "--seed 1" } else { "page.txt --seed 1" }
     expect run_command(arguments, input: typed.join("\n") + "\n")

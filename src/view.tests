@@ -1,8 +1,5 @@
 import random
-
-fn game_on(text: Str) -> Game {
-  game.hatch(text, random.new(1)) else panic("the test's text has words")
-}
+import ./helpers { game_on }
 
 fn worm_of(segments: Int) -> Body {
   var worm = Body(), rng = random.new(1)

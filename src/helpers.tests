@@ -1,0 +1,46 @@
+// What several files of tests need, to hatch a worm and play with it.
+import random
+import server/scenarios
+import ./game { Direction, Game }
+import ./layout { Edition }
+import ./main
+import ./play { Reply }
+
+// Returns none if the text has no words.
+pub fn game_if_any(text: Str, seed: Int = 1, edition: Edition = layout.newest) -> Game? {
+  game.hatch(text, random.new(seed), edition)
+}
+
+pub fn game_on(text: Str, seed: Int = 1, edition: Edition = layout.newest) -> Game {
+  game_if_any(text, seed, edition) else panic("the test's text has words")
+}
+
+pub fn replies(edit state: Game, line: Str) -> List<Text> { play.answer(edit state, line).lines }
+
+// The reply as one text.
+pub fn says(edit state: Game, line: Str) -> Text { replies(edit state, line).join("\n") }
+
+// Heads for the nearest word three times a day, with no thought for cravings or clogs. Each line is
+// typed by `obey`. It's tried with quotes around every word after go, and only where they're
+// needed.
+pub fn graze_to_the_end(edit state: Game, max_days: Int, obey: fn(edit Game, Str) -> Reply) {
+  always_quotes = each(true, false)
+  for _ in 0..max_days {
+    for _ in 0..3 {
+      at = game.nearest_where(state.page, state.spot, _ => true) else break
+      word = state.page.plots[at].shown()
+      is_quoted = always_quotes or Direction.from_name(word.lower_ascii()) is not none
+      _ = obey(edit state, if is_quoted { "go \"{word}\"" } else { "go {word}" })
+      _ = obey(edit state, "eat {word}")
+    }
+
+    if obey(edit state, "sleep").is_last { return }
+  }
+
+  panic("the game didn't end")
+}
+
+// Runs the scene on a simulated machine that has these files, and whose command is the real main.
+pub fn with_tool(files: [(Str, [u8])], scene: fn()) {
+  scenarios.run(main.main, autostart: false, files: files, scene)
+}
