@@ -1,23 +1,17 @@
 #!/usr/bin/env python3
 # Presses Ctrl-D at a real terminal, where, unlike in a pipe, more input can follow its end.
 import os
-import pty
 import select
 import subprocess
-import termios
 
-COMMAND = [os.environ["PROGRAM"], "--seed", "1"]
-CTRL_D = "\x04"
+from terminal import CTRL_D, start_at_terminal
+
+SEED = ["--seed", "1"]
 
 
 class Game:
     def __init__(self, *args):
-        self.keys, theirs = pty.openpty()
-        modes = termios.tcgetattr(theirs)
-        modes[3] &= ~termios.ECHO
-        termios.tcsetattr(theirs, termios.TCSANOW, modes)
-        self.process = subprocess.Popen([*COMMAND, *args], stdin=theirs, stdout=subprocess.PIPE)
-        os.close(theirs)
+        self.process, self.keys = start_at_terminal(*SEED, *args)
 
     # Types the keys, and returns what's printed once that has the expected text.
     def press(self, keys, expected):
@@ -40,7 +34,7 @@ class Game:
 
 
 def from_pipe(text):
-    return subprocess.check_output(COMMAND, input=text, encoding="utf-8")
+    return subprocess.check_output([os.environ["PROGRAM"], *SEED], input=text, encoding="utf-8")
 
 
 game = Game()

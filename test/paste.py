@@ -2,26 +2,18 @@
 # Pastes into a real terminal, whose limit on a line's length no fake has. Either the whole text
 # reaches the page, or the player is told, on the screen that they're left looking at.
 import itertools
-import os
-import pty
-import subprocess
-import termios
 
-CTRL_D = "\x04"
+from terminal import CTRL_D, start_at_terminal
+
 ENDINGS = ["\n.\n", "\n" + CTRL_D, CTRL_D * 2]
 
 
 def paste(text, exit_code=0):
-    ours, theirs = pty.openpty()
-    modes = termios.tcgetattr(theirs)
-    modes[3] &= ~termios.ECHO
-    termios.tcsetattr(theirs, termios.TCSANOW, modes)
-    game = subprocess.Popen([os.environ["PROGRAM"]], stdin=theirs, stdout=subprocess.PIPE)
+    game, ours = start_at_terminal()
     with open(ours, "wb") as keys:
         keys.write(f"{text}quit\n".encode())
         keys.flush()
         shown = game.communicate(timeout=60)[0].decode()
-    os.close(theirs)
     assert game.returncode == exit_code
     return shown.split("You close the book")[0]
 
