@@ -59,11 +59,3 @@ pub fn stretches(text: Str) -> List<Str> {
   found.push(text[start..])
   found
 }
-
-test join_lines {
-  ["天，", "地", "「玄」"]           => "天，地「玄」"
-  ["天", "Li", "地", "の", "1"]      => "天 Li 地 の 1"
-  ["好。”", "“天……", "地"]           => "好。”“天……地"
-  ["“Hi”", "“天”", "“Ho”"]           => "“Hi” “天” “Ho”"
-  ["葛\u{e0100}", "天", "\u{301}地"] => "葛\u{e0100}天 \u{301}地"
-}

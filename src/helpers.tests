@@ -5,6 +5,11 @@ import ./game { Direction, Game }
 import ./layout { Edition }
 import ./main
 import ./play { Reply }
+import ./saved { Worm }
+
+pub fn rows_of(text: Str) -> List<Text> {
+  layout.typeset(text).map(row => row.map(token => token.text).join(""))
+}
 
 // Returns none if the text has no words.
 pub fn game_if_any(text: Str, seed: Int = 1, edition: Edition = layout.newest) -> Game? {
@@ -13,6 +18,20 @@ pub fn game_if_any(text: Str, seed: Int = 1, edition: Edition = layout.newest) -
 
 pub fn game_on(text: Str, seed: Int = 1, edition: Edition = layout.newest) -> Game {
   game_if_any(text, seed, edition) else panic("the test's text has words")
+}
+
+pub fn worm_on(text: Str, seed: Int = 1, edition: Edition = layout.newest) -> Worm? {
+  Worm { text, state: try game_if_any(text, seed, edition) }
+}
+
+// An old file was made from this worm, so keep its text and its moves as they are.
+pub fn fed_worm(edition: Edition = layout.newest) -> Worm {
+  var worm = worm_on("ox ox ox ox red café\n", edition: edition) else panic("the text has words")
+  for line in ["eat ox ox ox", "sleep", "eat red café", "sleep", "left"] {
+    _ = replies(edit worm.state, line)
+  }
+
+  worm
 }
 
 pub fn replies(edit state: Game, line: Str) -> List<Text> { play.answer(edit state, line).lines }

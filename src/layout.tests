@@ -1,6 +1,4 @@
-fn rows_of(text: Str) -> List<Text> {
-  typeset(text).map(row => row.map(token => token.text).join(""))
-}
+import ./helpers { rows_of }
 
 fn words_of(text: Str) -> List<Text> {
   typeset(text).flat_map(row => row.filter(token => token.is_word).map(token => token.text))
@@ -76,29 +74,4 @@ table Scrap | text: Str {
 test "nothing but spacing is lost or added" (scraps: List<Scrap>) {
   text = scraps.map(scrap => scrap.text).join("")
   expect rows_of(text).join("").replace(" ", "") == text.replace(" ", "").replace("\n", "")
-}
-
-test "Chinese that was wrapped for a wider screen fills its rows" {
-  line = "天地玄黄宇宙洪".repeat(5)
-  rows = rows_of("{line}\n".repeat(3))
-  expect rows.map(row => row.char_count()) == [30, 30, 30, 15] and rows.join("") == line.repeat(3)
-}
-
-test "a line break leaves a space, unless it has Chinese on both sides" {
-  text = """
-    春眠不觉晓，处处闻啼鸟。夜来风雨声，花落知多少。床前明月光，疑是地上霜。
-    举头望明月，低头思故乡。 Li Bai
-    白日依山尽，黄河入海流。欲穷千里目，更上一层楼。
-    """
-  expect rows_of(text) == [
-    "春眠不觉晓，处处闻啼鸟。夜来风雨声，花落知多少。床前明月光，",
-    "疑是地上霜。举头望明月，低头思故乡。 Li Bai 白日依山尽，黄河",
-    "入海流。欲穷千里目，更上一层楼。",
-  ]
-}
-
-test "among Chinese, what fits in no row starts a new one, and the rest follows on" {
-  (a, b) = ("a".repeat(50), "b".repeat(20))
-  expect rows_of("天{a}-{b}地 玄") == ["天", "{a}-", "{b}地 玄"]
-  expect rows_of("天{"=".repeat(72)}地") == ["天", "=".repeat(72), "地"]
 }

@@ -1,7 +1,7 @@
 // Names words in every script as a player would, and looks at what the worm then eats.
 import unicode
 import ./commands
-import ./helpers { game_if_any, game_on, replies }
+import ./helpers { game_if_any, game_on, replies, says }
 import ./layout
 import ./page { Page }
 
@@ -21,6 +21,16 @@ fn lookalikes() -> List<(Text, Text)> {
     others: List<Text> = [unicode.fold_full(letter), unicode.upper(letter), unicode.nfkc(letter)]
     others.filter(other => other != letter).map(other => (letter, other))
   })
+}
+
+test "naming Maße doesn't eat Masse" {
+  var state = game_on("Masse\nMaße")
+  expect says(edit state, "eat Maße").starts_with("The worm tunnels 2 steps and eats \"Maße\".\n")
+}
+
+test "a nearer ss doesn't put ß out of reach" {
+  var state = game_on("ss\nß")
+  expect says(edit state, "sniff").lines().has("  ß: ß (2)")
 }
 
 test "naming a word feeds the worm that word's letters, whatever else is nearer" {
@@ -53,6 +63,12 @@ test "a word that's sniffed out gives its letter, for the steps that were listed
   }
 }
 
+test "İ is a capital like any other" {
+  var state = game_on("İki")
+  expect state.body.craving.sorted() == ['i', 'k']
+  expect says(edit state, "eat iki").contains("eats \"İki\"")
+}
+
 test "a capital has the name and the taste of its small letter" {
   for capital in characters_where(c => unicode.is_letter(c) and unicode.lower_char(c) != c) {
     spellings: List<Text> = ["{capital}", "{unicode.lower_char(capital)}"]
@@ -64,6 +80,14 @@ test "a capital has the name and the taste of its small letter" {
       expect state.body.stomach.sorted() == other.body.craving.sorted()
     }
   }
+}
+
+test "case doesn't matter in spitting, but accents do" {
+  var state = game_on("Été fée Червь\nand the café by the red вечер road")
+  _ = says(edit state, "eat été fée червь")
+  expect says(edit state, "spit É").starts_with(`Ptui! The worm spits out every "é".`)
+  expect says(edit state, "spit Ч").starts_with(`Ptui! The worm spits out every "ч".`)
+  expect state.body.stomach == "tfeервь".char_list()
 }
 
 test "any letter that a stomach can show is the letter that spit takes it for" {
@@ -81,6 +105,16 @@ test "spit takes a capital for its small letter" {
     expect commands.parse("spit {capital}", edition)
       == commands.parse("spit {unicode.lower_char(capital)}", edition)
   }
+}
+
+test "an invisible character doesn't hide a word from the player" {
+  var state = game_on("book\u{2060}worm 葛\u{e0100} ℹ\u{fe0f}")
+  expect says(edit state, "eat bookworm 葛 ℹ").contains("That was the last word.")
+}
+
+test "an invisible character isn't a word to eat" {
+  var state = game_on("ox \u{3164}")
+  expect says(edit state, "eat ox").contains("That was the last word.")
 }
 
 // What a player would type for a row, going by its looks.
@@ -161,6 +195,12 @@ test "an apostrophe's shape changes no word, on the page or typed" (
     _ = replies(edit other, "eat {curled}")
     expect one.page.plots == other.page.plots and one.body == other.body
   }
+}
+
+test "a word that's printed with a ligature feeds the worm the letters that were typed" {
+  var state = game_on("ﬁne oﬃce")
+  _ = says(edit state, "eat fine office")
+  expect state.body.stomach == "fineoffice".char_list()
 }
 
 test "Ĳ and ĳ are set as two letters, and œ stays whole" {

@@ -1,13 +1,30 @@
-// Comes back to worms that were saved before the rules for setting a page changed. Players have
-// such files, so keep these as they are.
+// Comes back to worms that earlier versions saved. Players have such files, so keep these as they
+// are.
 import codec
 import server/scenarios { run_command }
 import ./game { Game }
-import ./helpers { game_on, graze_to_the_end, replies, with_tool }
+import ./helpers { fed_worm, game_on, graze_to_the_end, replies, with_tool }
 import ./page { Spot }
 import ./play
 import ./saved { Worm }
 
+// What the first version that could save wrote for fed_worm.
+const first_version = """
+  VGhlIFBldCBCb29rd29ybQqCToXY84miDT8hYSzfohqtssUny3jVwd5kH0UkM+SC9ovnH4ktoyzV
+  OW2MHybLGJ5KfwsVH51Tatbb8zxHBwODkWvugZKyQXJhQ3jpY0N4b3JGAQEBAAEBAweC3yd1WQoA
+  gpQUUthswWWDQm94A8HGNhhvA8Flg0NyZWQBwcY2GHIBwWWDRWNhZsOpAcHGNhhjAWLBZYNCb3jA
+  TfpWb3ggb3ggb3ggb3ggcmVkIGNhZsOpCr3ujNk=
+  """
+
+// What the last version without spit wrote, for a worm that had eaten "The cat".
+const before_spit = """
+  VGhlIFBldCBCb29rd29ybQqCToXY84miDT8hYSzfohqtssUny3jVwd5kH0UkM+SC9ovnH4ktoyzV
+  OW2MHybLGJ5KfwsVH51Tatbb8zxHBQGDkWvugZKyRnRoZWNhdGBDcHV3SQEBAAAAAAAAAAEFgt8n
+  dVkEAIKUFFLYaMFlg0N0aGUBwcY2GHQBwWWDQ2NhdAHBxjYYYwFgWCNUaGUgY2F0IHdva2UgdXAu
+  Ckl0IHNhdyBhIHJlZCBoZW4uCs7G2WM=
+  """
+
+// The rest are from the last version to hatch first-edition worms.
 const apostrophes = """
   VGhlIFBldCBCb29rd29ybQqCToXY84miDT8hYSzfohqtssUny3jVwd5kHyK1moKuXWIpHyswLDRd
   FILdH6ZjU8mn8C4fH6uYb84jDLWNBQKDkWvugZKyRWhhd2FpYENrZXJNAAAAAAAAAAEAAAAAAAEF
@@ -56,6 +73,19 @@ fn reopened(text: Str, state: Game) -> Game {
   worm = saved.decode(saved.encode(Worm { text, state })) else panic("it didn't come back")
   expect worm.text == text
   worm.state
+}
+
+test "a worm that the first version saved still opens" {
+  worm = open(first_version)
+  expect saved.encode(worm) == saved.encode(fed_worm(:first))
+  expect play.reopening(worm.state)[4..8]
+    == ["      ░░ ░░ ░░ ox ░░░ ░░░░", "              ~~@", "", "Worm     ~(xéc)(^_^)"]
+}
+
+test "a worm that was saved before there was spit can spit, and be saved again" {
+  var worm = open(before_spit)
+  expect worm.sitting("spit t")[0] == `Ptui! The worm spits out every "t".`
+  expect worm.state.body.stomach == "heca".char_list()
 }
 
 // The lines of the day's view that show the page, the worm's place and its letters.

@@ -100,38 +100,6 @@ test "a story can be eaten to its end, in any script" {
   expect_eaten_up(edit state)
 }
 
-test "naming Maße doesn't eat Masse" {
-  var state = game_on("Masse\nMaße")
-  expect says(edit state, "eat Maße").starts_with("The worm tunnels 2 steps and eats \"Maße\".\n")
-}
-
-test "a nearer ss doesn't put ß out of reach" {
-  var state = game_on("ss\nß")
-  expect says(edit state, "sniff").lines().has("  ß: ß (2)")
-}
-
-test "a word that's printed with a ligature feeds the worm the letters that were typed" {
-  var state = game_on("ﬁne oﬃce")
-  _ = says(edit state, "eat fine office")
-  expect state.body.stomach == "fineoffice".char_list()
-}
-
-test "İ is a capital like any other" {
-  var state = game_on("İki")
-  expect state.body.craving.sorted() == ['i', 'k']
-  expect says(edit state, "eat iki").contains("eats \"İki\"")
-}
-
-test "an invisible character doesn't hide a word from the player" {
-  var state = game_on("book\u{2060}worm 葛\u{e0100} ℹ\u{fe0f}")
-  expect says(edit state, "eat bookworm 葛 ℹ").contains("That was the last word.")
-}
-
-test "an invisible character isn't a word to eat" {
-  var state = game_on("ox \u{3164}")
-  expect says(edit state, "eat ox").contains("That was the last word.")
-}
-
 const tale_with_directions = """
   The cat woke up.
   It saw a red hen.
@@ -297,12 +265,4 @@ test "a day of spitting is still a fast, and what was spat out isn't passed" {
     "The worm curls up between the lines, unfed.\nIt leaves a little heap of letters: \"oe\".\n"
   )
   expect state.mood() == :glum
-}
-
-test "case doesn't matter in spitting, but accents do" {
-  var state = game_on("Été fée Червь\nand the café by the red вечер road")
-  _ = says(edit state, "eat été fée червь")
-  expect says(edit state, "spit É").starts_with(`Ptui! The worm spits out every "é".`)
-  expect says(edit state, "spit Ч").starts_with(`Ptui! The worm spits out every "ч".`)
-  expect state.body.stomach == "tfeервь".char_list()
 }

@@ -1,22 +1,8 @@
-import codec
 import random
-import ./helpers { game_if_any, replies }
+import ./helpers { fed_worm, worm_on }
 import ./layout { Edition }
 import ./play
 import ./story
-
-fn worm_on(text: Str, seed: Int = 1, edition: Edition = layout.newest) -> Worm? {
-  Worm { text, state: try game_if_any(text, seed, edition) }
-}
-
-fn fed_worm(edition: Edition = layout.newest) -> Worm {
-  var worm = worm_on("ox ox ox ox red café\n", edition: edition) else panic("the text has words")
-  for line in ["eat ox ox ox", "sleep", "eat red café", "sleep", "left"] {
-    _ = replies(edit worm.state, line)
-  }
-
-  worm
-}
 
 test "a file that's cut short, added to or changed in any byte is refused" {
   good = encode(fed_worm())
@@ -39,38 +25,6 @@ test "a worm keeps the edition that it hatched on" {
 
 test "a checksum alone doesn't make a saved game" (payload: List<u8>) {
   expect decode(seal(payload)) is none
-}
-
-// What the first version that could save wrote for fed_worm. Players have such files, so keep it.
-const first_version = """
-  VGhlIFBldCBCb29rd29ybQqCToXY84miDT8hYSzfohqtssUny3jVwd5kH0UkM+SC9ovnH4ktoyzV
-  OW2MHybLGJ5KfwsVH51Tatbb8zxHBwODkWvugZKyQXJhQ3jpY0N4b3JGAQEBAAEBAweC3yd1WQoA
-  gpQUUthswWWDQm94A8HGNhhvA8Flg0NyZWQBwcY2GHIBwWWDRWNhZsOpAcHGNhhjAWLBZYNCb3jA
-  TfpWb3ggb3ggb3ggb3ggcmVkIGNhZsOpCr3ujNk=
-  """
-
-test "a worm that the first version saved still opens" {
-  contents = codec.from_base64(first_version) else panic("it's base64")
-  worm = decode(contents) else panic("the worm didn't come back")
-  expect encode(worm) == encode(fed_worm(:first))
-  expect play.reopening(worm.state)[4..8]
-    == ["      ░░ ░░ ░░ ox ░░░ ░░░░", "              ~~@", "", "Worm     ~(xéc)(^_^)"]
-}
-
-// What the last version without spit wrote, for a worm that had eaten "The cat".
-const before_spit = """
-  VGhlIFBldCBCb29rd29ybQqCToXY84miDT8hYSzfohqtssUny3jVwd5kH0UkM+SC9ovnH4ktoyzV
-  OW2MHybLGJ5KfwsVH51Tatbb8zxHBQGDkWvugZKyRnRoZWNhdGBDcHV3SQEBAAAAAAAAAAEFgt8n
-  dVkEAIKUFFLYaMFlg0N0aGUBwcY2GHQBwWWDQ2NhdAHBxjYYYwFgWCNUaGUgY2F0IHdva2UgdXAu
-  Ckl0IHNhdyBhIHJlZCBoZW4uCs7G2WM=
-  """
-
-test "a worm that was saved before there was spit can spit, and be saved again" {
-  contents = codec.from_base64(before_spit) else panic("it's base64")
-  var worm = decode(contents) else panic("the worm didn't come back")
-  expect play.answer(edit worm.state, "spit t").lines[0] == `Ptui! The worm spits out every "t".`
-  again = decode(encode(worm)) else panic("the worm didn't come back")
-  expect again.state.body.stomach == "heca".char_list()
 }
 
 type Order = eat | go | sleep | up | down | left | right | sniff | worm | page | spit

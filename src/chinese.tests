@@ -1,7 +1,42 @@
-// Fills drawn paragraphs again, and compares them with a plain model of the rules in NOTES.md.
+// Fills paragraphs of Chinese again: a few by hand, and drawn ones against a plain model of the
+// rules in NOTES.md.
 import unicode
+import ./helpers { rows_of }
 import ./layout
 import ./page
+
+test "Chinese that was wrapped for a wider screen fills its rows" {
+  line = "天地玄黄宇宙洪".repeat(5)
+  rows = rows_of("{line}\n".repeat(3))
+  expect rows.map(row => row.char_count()) == [30, 30, 30, 15] and rows.join("") == line.repeat(3)
+}
+
+test "a line break leaves a space, unless it has Chinese on both sides" {
+  text = """
+    春眠不觉晓，处处闻啼鸟。夜来风雨声，花落知多少。床前明月光，疑是地上霜。
+    举头望明月，低头思故乡。 Li Bai
+    白日依山尽，黄河入海流。欲穷千里目，更上一层楼。
+    """
+  expect rows_of(text) == [
+    "春眠不觉晓，处处闻啼鸟。夜来风雨声，花落知多少。床前明月光，",
+    "疑是地上霜。举头望明月，低头思故乡。 Li Bai 白日依山尽，黄河",
+    "入海流。欲穷千里目，更上一层楼。",
+  ]
+}
+
+test "among Chinese, what fits in no row starts a new one, and the rest follows on" {
+  (a, b) = ("a".repeat(50), "b".repeat(20))
+  expect rows_of("天{a}-{b}地 玄") == ["天", "{a}-", "{b}地 玄"]
+  expect rows_of("天{"=".repeat(72)}地") == ["天", "=".repeat(72), "地"]
+}
+
+test join_lines {
+  ["天，", "地", "「玄」"]           => "天，地「玄」"
+  ["天", "Li", "地", "の", "1"]      => "天 Li 地 の 1"
+  ["好。”", "“天……", "地"]           => "好。”“天……地"
+  ["“Hi”", "“天”", "“Ho”"]           => "“Hi” “天” “Ho”"
+  ["葛\u{e0100}", "天", "\u{301}地"] => "葛\u{e0100}天 \u{301}地"
+}
 
 type Kind = chinese | chinese_punctuation | other
 
@@ -75,8 +110,7 @@ test "each row takes all that fits, and ends at a space or beside a Chinese char
 ) {
   (text, cells) = paragraph(lead % 30, steps)
   expected = model_rows(cells)
-  rows = layout.typeset(text).map(row => row.map(token => token.text).join(""))
-  expect rows.first_items(expected.size) == expected
+  expect rows_of(text).first_items(expected.size) == expected
 }
 
 fn names_on(text: Str) -> List<Text> { page.Page(text).plots.map(plot => plot.word.name) }
