@@ -1,7 +1,8 @@
 // Fills paragraphs of Chinese again: a few by hand, and drawn ones against a plain model of the
 // rules in NOTES.md.
 import unicode
-import ./helpers { rows_of }
+import ./editions { newest }
+import ./helpers { page_of, rows_of }
 import ./layout
 import ./page
 
@@ -113,7 +114,7 @@ test "each row takes all that fits, and ends at a space or beside a Chinese char
   expect rows_of(text).first_items(expected.size) == expected
 }
 
-fn names_on(text: Str) -> List<Text> { page.Page(text).plots.map(plot => plot.word.name) }
+fn names_on(text: Str) -> List<Text> { page_of(text).plots.map(plot => plot.word.name) }
 
 // What could cling to a word, or make two words one, if a line break went.
 table Odd    | text: Str {
@@ -137,7 +138,7 @@ table Odd    | text: Str {
 test "filling never loses, joins, splits or reorders words" (lead: u8, odds: List<Odd>) {
   text = "书".repeat(31 + lead % 30) + odds.map(odd => odd.text).join("")
   words = text.lines().flat_map(line => layout.words_in(line))
-  expect names_on(text) == words.map(word => page.name_of(word))
+  expect names_on(text) == words.map(word => page.name_of(word, newest))
 }
 
 test "filling keeps the words on each side of a line break, wherever in a row that falls" {
@@ -146,7 +147,7 @@ test "filling keeps the words on each side of a line break, wherever in a row th
     for right in Odd.all {
       lines: List<Text> = ["{lead}{left.text}", "{right.text}a"]
       words = lines.flat_map(line => layout.words_in(line))
-      expect names_on(lines.join("\n")) == words.map(word => page.name_of(word))
+      expect names_on(lines.join("\n")) == words.map(word => page.name_of(word, newest))
     }
   }
 }
@@ -155,6 +156,6 @@ test "a paragraph that fits, or has no Chinese, is set as in the first edition" 
   text = odds.filter(odd => odd is not :apostrophe).map(odd => odd.text).join("")
   fitting = text.lines().filter(line => width_of(line) <= 60).join("\n")
   for same in [fitting, "word ".repeat(13) + text.replace("书", "")] {
-    expect layout.typeset(same) == layout.typeset(same, :first)
+    expect layout.typeset(same, newest) == layout.typeset(same, :first)
   }
 }

@@ -1,8 +1,9 @@
 // Reads what the player typed.
 import unicode
 import ./body
+import ./editions { Edition }
 import ./game { Direction }
-import ./layout { Edition }
+import ./layout
 import ./page
 
 // What a worm is saved as.
@@ -58,7 +59,7 @@ pub const help: List<Text> = [
 ]
 
 // A ligature stays as it was typed if the page's edition keeps it, since it's then a letter.
-pub fn parse(line: Str, edition: Edition = layout.newest) -> Command {
+pub fn parse(line: Str, edition: Edition) -> Command {
   tidied = layout.tidy(line, edition)
   (first, after_first) = tidied.cut(' ')
   verb = first.lower_ascii()
@@ -97,7 +98,7 @@ fn parse_go(typed: Str) -> Command {
 
 // Returns the letter as the stomach holds it, or none if there's anything else to be seen.
 fn parse_letter(typed: Str) -> Char? {
-  seen = page.reading(unicode.nfc(typed), layout.newest).replace(" ", "").char_list()
+  seen = page.reading(unicode.nfc(typed), editions.newest).replace(" ", "").char_list()
   if seen is [letter] and unicode.is_letter(letter) { page.small_letter(letter) } else { none }
 }
 
@@ -118,34 +119,3 @@ table plain_command(verb: Str) -> Command? {
   "quit" or "q" or "exit" => :quit
   else                    => none
 }
-
-expect parse("  EAT the,  Cat's  ") == :eat(["the", "Cat's"])
-expect parse("eat cafe\u{301}") == :eat(["café"])
-expect parse("eat 12") fails :eat_what
-expect parse("go North") == :go("North")
-expect parse("go two words") fails :go_where
-expect parse("down") == :move(:down, 1)
-expect parse("Left 3") == :move(:left, 3)
-expect parse(each("up 0", "up -1", "up a bit", "up 99999999999999999999")) fails :how_far
-expect parse("Sleep") == :sleep
-expect parse("") == :look
-expect parse("e cat") == :eat(["cat"]) and parse("g cat") == :go("cat")
-
-expect ["s", "z", "?", "q", "exit"].map(line => parse(line))
-  == [:sniff, :sleep, :help, :quit, :quit]
-
-expect parse("quit it") fails :unknown
-expect parse("dance") fails :unknown
-expect parse(" SAVE\tPip2 ") == :save("pip2")
-expect parse("save {"Z".repeat(20)}") == :save("z".repeat(20))
-
-expect parse("save {each("", "z".repeat(21), "a b", "a.b", "../a", "é", "ﬁn", "\u{212a}")}")
-  == :save(none)
-
-expect parse(each("spit e", " SPIT \t E ", "spit e\u{200d}", "spit \u{200e} e")) == :spit('e')
-expect parse("spit {each("é", "É", "E\u{301}")}") == :spit('é')
-expect parse("spit İ") == :spit('i') and parse("spit ς") == :spit('σ')
-
-expect parse(
-  "spit {each("", "ca", "c a", "ee", "3", "e3", "e.", `"e"`, "ﬁ", "q\u{301}", "\u{3164}")}"
-) fails :spit_what

@@ -1,7 +1,8 @@
 // A worm's days on its page: tunneling, eating and sleeping.
 import random
 import ./body { Body }
-import ./layout { Edition }
+import ./editions { Edition }
+import ./layout
 import ./mood { Cheer, Event, Mood }
 import ./page { Page, Plot, Spot }
 import ./tastes { Flavor, Taste, Tastes }
@@ -133,7 +134,7 @@ pub fn steps_between(from: Spot, to: Spot) -> Int {
 }
 
 // Returns none if the text has no words.
-pub fn hatch(text: Str, take rng: random.Rng, edition: Edition = layout.newest) -> Game? {
+pub fn hatch(text: Str, take rng: random.Rng, edition: Edition) -> Game? {
   claim if result is some(game) {
     every letter in game.body.craving { is_scented(game.page.plots, game.spot, letter) }
   }

@@ -1,9 +1,9 @@
-import ./helpers { game_on }
+import ./helpers { game_if_any, game_on }
 
 test "a worm hatches in the margin, but not on a page without words" {
   expect game_on("123\nabc").spot == Spot { row: 1, column: margin }
-  expect hatch("", random.new(1)) is none
-  expect hatch("1 + 2", random.new(1)) is none
+  expect game_if_any("") is none
+  expect game_if_any("1 + 2") is none
 }
 
 test "a step is one row, or up to six columns" {

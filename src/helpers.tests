@@ -1,31 +1,41 @@
-// What several files of tests need, to hatch a worm and play with it.
+// What several files of tests need. A text is set and read by the newest edition, unless a test
+// names another.
 import random
 import server/scenarios
+import ./commands { Command }
+import ./editions { Edition, newest }
 import ./game { Direction, Game }
-import ./layout { Edition }
+import ./layout
 import ./main
+import ./page { Page, Spot, Word }
 import ./play { Reply }
 import ./saved { Worm }
 
+pub fn word_of(spelling: Str) -> Word { Word(spelling, Spot { row: 0, column: 0 }, newest) }
+
+pub fn page_of(text: Str) -> Page { Page(text, newest) }
+
+pub fn command_of(line: Str) -> Command { commands.parse(line, newest) }
+
 pub fn rows_of(text: Str) -> List<Text> {
-  layout.typeset(text).map(row => row.map(token => token.text).join(""))
+  layout.typeset(text, newest).map(row => row.map(token => token.text).join(""))
 }
 
 // Returns none if the text has no words.
-pub fn game_if_any(text: Str, seed: Int = 1, edition: Edition = layout.newest) -> Game? {
+pub fn game_if_any(text: Str, seed: Int = 1, edition: Edition = newest) -> Game? {
   game.hatch(text, random.new(seed), edition)
 }
 
-pub fn game_on(text: Str, seed: Int = 1, edition: Edition = layout.newest) -> Game {
+pub fn game_on(text: Str, seed: Int = 1, edition: Edition = newest) -> Game {
   game_if_any(text, seed, edition) else panic("the test's text has words")
 }
 
-pub fn worm_on(text: Str, seed: Int = 1, edition: Edition = layout.newest) -> Worm? {
+pub fn worm_on(text: Str, seed: Int = 1, edition: Edition = newest) -> Worm? {
   Worm { text, state: try game_if_any(text, seed, edition) }
 }
 
 // An old file was made from this worm, so keep its text and its moves as they are.
-pub fn fed_worm(edition: Edition = layout.newest) -> Worm {
+pub fn fed_worm(edition: Edition = newest) -> Worm {
   var worm = worm_on("ox ox ox ox red café\n", edition: edition) else panic("the text has words")
   for line in ["eat ox ox ox", "sleep", "eat red café", "sleep", "left"] {
     _ = replies(edit worm.state, line)

@@ -2,15 +2,9 @@
 import unicode
 import unicode/wrapping
 import ./chinese
+import ./editions { Edition }
 
 pub const page_width = 60
-
-// The rules that a page is set and read by. A saved worm's page is set again from its text, and its
-// holes and letters only fit the edition that it hatched on. So a change to the rules needs a new
-// edition, and has to leave the earlier ones as they are.
-pub type Edition = first | second
-
-pub const newest: Edition = :second
 
 // A word, or a run of the spaces, digits and punctuation between words.
 pub type Token { pub readonly text: Text, pub readonly is_word: Bool }
@@ -19,7 +13,7 @@ pub type Token { pub readonly text: Text, pub readonly is_word: Bool }
 pub spec fn has_letter(text: Str) -> Bool { text.chars.remaining().any(c => unicode.is_letter(c)) }
 
 // Returns the page's rows, with an empty one between paragraphs.
-pub fn typeset(text: Str, edition: Edition = newest) -> List<List<Token>> {
+pub fn typeset(text: Str, edition: Edition) -> List<List<Token>> {
   // Accents are joined to their letters last, since tidying can bring them together.
   lines = text
     .replace("\r\n", "\n")
@@ -37,14 +31,14 @@ pub fn typeset(text: Str, edition: Edition = newest) -> List<List<Token>> {
 }
 
 // Leaves one space between words, and nothing that could give orders to a terminal. A printer's
-// ligature, such as the ﬁ in text from a PDF, becomes the letters that it stands for.
-pub fn tidy(line: Str, edition: Edition = newest) -> Text {
+// form, such as the ﬁ in text from a PDF, becomes the letters that it stands for.
+pub fn tidy(line: Str, edition: Edition) -> Text {
   var safe = ""
   for c in line.chars {
     if c is '\u{ad}' | '\u{feff}' { continue }
     if is_blank(c) {
       safe.push(' ')
-    } else if is_ligature(c, edition) {
+    } else if is_printers_form(c, edition) {
       safe.add(unicode.nfkc("{c}"))
     } else if not c.is_unsafe_to_print() {
       safe.push_char(c)
@@ -54,13 +48,13 @@ pub fn tidy(line: Str, edition: Edition = newest) -> Text {
   unicode.words(safe).join(" ")
 }
 
-// Arabic's presentation forms count too, even those that are just one letter's shape.
-table is_ligature(c: Char, edition: Edition) -> Bool {
-  'ﬀ'..='ﬆ' or 'ﬓ'..='ﬗ' | _                             => true
-  _                      | :first                        => false
-  'Ĳ' or 'ĳ'             | _                             => true
-  '\u{fb50}'..='\u{fdff}' or '\u{fe70}'..='\u{fefc}' | _ => true
-  _                      | _                             => false
+// A ligature, or one of Arabic's presentation forms, which may be just one letter's shape.
+fn is_printers_form(c: Char, edition: Edition) -> Bool {
+  match c {
+    'ﬀ'..='ﬆ' | 'ﬓ'..='ﬗ' => true
+    'Ĳ' | 'ĳ' | '\u{fb50}'..='\u{fdff}' | '\u{fe70}'..='\u{fefc}' => edition.all_forms
+    else => false
+  }
 }
 
 // A zero-width space parts words, as in Thai, so it has to show. Any other invisible character is a
@@ -73,13 +67,15 @@ fn is_blank(c: Char) -> Bool {
 
 // Finds the words in a line that the player typed, just as they're found on a new page.
 pub fn words_in(line: Str) -> List<Text> {
-  tokens_of(unicode.nfc(line), newest).filter(token => token.is_word).map(token => token.text)
+  tokens_of(unicode.nfc(line), editions.newest)
+    .filter(token => token.is_word)
+    .map(token => token.text)
 }
 
 // A paragraph whose lines all fit keeps them, since it may be a poem.
 fn reflow(paragraph: [Text], edition: Edition) -> List<Text> {
   if paragraph.all(line => unicode.display_width(line) <= page_width) { return copy paragraph }
-  if edition is not :first and paragraph.any(line => chinese.is_in(line)) {
+  if edition.fills_chinese and paragraph.any(line => chinese.is_in(line)) {
     return fill_chinese(chinese.join_lines(paragraph), edition)
   }
 
@@ -187,7 +183,7 @@ fn continues_word(first: Char, chars: [Char], at: Int, edition: Edition) -> Bool
   if stands_alone(first) { return false }
 
   // An apostrophe belongs to a word only if the word goes on after it.
-  next = if c is '\'' | '’' or (c == '‘' and edition is not :first) {
+  next = if c is '\'' | '’' or (c == '‘' and edition.left_quote) {
     chars[at + 1..].first_where(later => not unicode.is_default_ignorable(later))
   } else {
     c

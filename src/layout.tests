@@ -1,7 +1,8 @@
+import ./editions { newest }
 import ./helpers { rows_of }
 
 fn words_of(text: Str) -> List<Text> {
-  typeset(text).flat_map(row => row.filter(token => token.is_word).map(token => token.text))
+  typeset(text, newest).flat_map(row => row.filter(token => token.is_word).map(token => token.text))
 }
 
 test "a word is a run of letters, in any script" {
@@ -55,7 +56,7 @@ test "escape codes never reach the page" {
 }
 
 test "a row is safe to print, and fits unless it's one long token" (text: Text, copies: u8) {
-  for row in typeset(text.repeat(copies % 16)) {
+  for row in typeset(text.repeat(copies % 16), newest) {
     expect row.count(token => unicode.display_width(token.text) > 0) == 1
       or row.sum(token => unicode.display_width(token.text)) <= page_width
     expect row.all(token => not token.text.chars.any(c => c.is_unsafe_to_print()))

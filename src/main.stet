@@ -9,6 +9,7 @@ import io
 import random
 import unix
 import ./commands { Name }
+import ./editions
 import ./game
 import ./play
 import ./saved { Worm }
@@ -90,7 +91,7 @@ fn hatch(options: Options) {
   }
 
   text = take book.text else story.generate(edit rng)
-  hatched = game.hatch(text, rng)
+  hatched = game.hatch(text, rng, editions.newest)
   if hatched is some(state) { show(play.opening(state)) }
   if book.may_be_cut {
     show([

@@ -1,9 +1,10 @@
 // Names words in every script as a player would, and looks at what the worm then eats.
 import unicode
 import ./commands
-import ./helpers { game_if_any, game_on, replies, says }
+import ./editions { newest }
+import ./helpers { command_of, game_if_any, game_on, page_of, replies, says }
 import ./layout
-import ./page { Page }
+import ./page
 
 fn characters_where(test: fn(Char) -> Bool) -> List<Char> {
   var found = List<Char>()
@@ -92,8 +93,8 @@ test "case doesn't matter in spitting, but accents do" {
 
 test "any letter that a stomach can show is the letter that spit takes it for" {
   for printed in characters_where(c => unicode.is_letter(c)) {
-    for plot in Page("x{printed}").plots {
-      for letter in plot.word.letters { expect commands.parse("spit {letter}") == :spit(letter) }
+    for plot in page_of("x{printed}").plots {
+      for letter in plot.word.letters { expect command_of("spit {letter}") == :spit(letter) }
     }
   }
 }
@@ -101,7 +102,7 @@ test "any letter that a stomach can show is the letter that spit takes it for" {
 test "spit takes a capital for its small letter" {
   for capital in characters_where(c => unicode.is_letter(c) and unicode.lower_char(c) != c) {
     // Ĳ is one letter only on a first-edition page.
-    edition = if capital == 'Ĳ' { :first } else { layout.newest }
+    edition = if capital == 'Ĳ' { :first } else { newest }
     expect commands.parse("spit {capital}", edition)
       == commands.parse("spit {unicode.lower_char(capital)}", edition)
   }
@@ -178,7 +179,7 @@ table Neighbor | text: Str {
 }
 
 fn names_and_spots(text: Str) -> List<(Text, page.Spot)> {
-  Page(text).plots.map(plot => (plot.word.name, plot.word.spot))
+  page_of(text).plots.map(plot => (plot.word.name, plot.word.spot))
 }
 
 test "an apostrophe's shape changes no word, on the page or typed" (
@@ -236,15 +237,15 @@ fn is_printers_form(c: Char) -> Bool {
 test "a printer's form is its plain letters, on the page and when it's typed" {
   for form in characters_where(c => is_printers_form(c)) {
     (printed, plain) = ("x{form}x", "x{unicode.nfkc("{form}")}x")
-    expect Page(printed) == Page(plain)
-    expect commands.parse("eat {printed}") == commands.parse("eat {plain}")
+    expect page_of(printed) == page_of(plain)
+    expect command_of("eat {printed}") == command_of("eat {plain}")
   }
 }
 
 test "any other letter stays whole" {
   for letter in characters_where(c => unicode.is_letter(c) and not is_printers_form(c)) {
     if unicode.is_default_ignorable(letter) { continue }
-    expect layout.tidy("{letter}") == "{letter}"
+    expect layout.tidy("{letter}", newest) == "{letter}"
   }
 }
 
@@ -276,7 +277,7 @@ fn expect_one_word(one: Str, other: Str) {
     var state = game_on(shown)
     _ = replies(edit state, "eat {typed}")
     expect state.page.words_left() == 0
-    expect state.body.stomach == Page(typed).plots[0].word.letters
+    expect state.body.stomach == page_of(typed).plots[0].word.letters
   }
 }
 
@@ -286,7 +287,7 @@ test "an accented letter is the same with its base as a capital, in a word and i
     if unicode.upper_char(base) == base { continue }
     capital = unicode.nfd("{letter}").replace("{base}", "{unicode.upper_char(base)}")
     expect_one_word("x{letter}", "x{capital}")
-    expect commands.parse("spit {capital}") == commands.parse("spit {letter}")
+    expect command_of("spit {capital}") == command_of("spit {letter}")
   }
 }
 
@@ -323,7 +324,7 @@ test "a joiner between two vowel marks doesn't have to be typed" {
 
 // The other invisible characters are set as spaces.
 fn is_hidden_in_words(c: Char) -> Bool {
-  unicode.is_default_ignorable(c) and not layout.tidy("a{c}b").contains(" ")
+  unicode.is_default_ignorable(c) and not layout.tidy("a{c}b", newest).contains(" ")
 }
 
 test "an invisible character changes no word's name or letters, wherever it stands" {
@@ -351,8 +352,8 @@ test "an invisible character changes no letter, after it or before its marks" {
   ) {
     plain = unicode.nfc("{letter}")
     hidden = unicode.nfd(plain).char_list().map(c => "{c}\u{34f}").join("")
-    expect page.name_of(hidden) == page.name_of(plain)
+    expect page.name_of(hidden, newest) == page.name_of(plain, newest)
   }
 
-  expect commands.parse("spit E{each("\u{34f}", "\u{200d}", "\u{fe0f}")}\u{301}") == :spit('é')
+  expect command_of("spit E{each("\u{34f}", "\u{200d}", "\u{fe0f}")}\u{301}") == :spit('é')
 }

@@ -1,6 +1,7 @@
 // Finds what a player means on a first-edition page, whose words aren't all the ones that its text
 // would have today. There, It‘s is the two words "It" and "s", and ĳs has other letters than ijs.
 import unicode
+import ./editions
 import ./game { Game }
 import ./layout
 import ./page { Page, Plot }
@@ -22,8 +23,10 @@ pub fn find(state: Game, typed: Str) -> List<Size> {
   best.min_by(run => state.steps_to(run[0])) else []
 }
 
+// The name that this spelling would have on a new page.
 fn name_today(word: Str) -> Text {
-  if word.is_ascii() { word.lower_ascii() } else { page.name_of(unicode.nfc(layout.tidy(word))) }
+  if word.is_ascii() { return word.lower_ascii() }
+  page.name_of(unicode.nfc(layout.tidy(word, editions.newest)), editions.newest)
 }
 
 // Groups the uneaten words that would be one on a new page.

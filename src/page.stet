@@ -1,6 +1,7 @@
 // The text that the worm lives in. The only thing that can happen to it is that a word is eaten.
 import unicode
-import ./layout { Edition }
+import ./editions { Edition }
+import ./layout
 
 pub const hole_mark = "░"
 
@@ -49,7 +50,7 @@ spec fn caseless(letter: Char) -> Char {
   unicode.fold_char(unicode.lower_char(letter))
 }
 
-pub fn Word.new(spelling: Str, spot: Spot, edition: Edition = layout.newest) -> Word {
+pub fn Word.new(spelling: Str, spot: Spot, edition: Edition) -> Word {
   proved require layout.has_letter(spelling)
 
   as_read = reading(spelling, edition)
@@ -68,7 +69,7 @@ pub fn reading(spelling: Str, edition: Edition) -> Text {
     result == spelling
   }
 
-  if edition is :first or not spelling.chars.any(c => layout.clings(c)) { return spelling }
+  if not edition.joins_marks or not spelling.chars.any(c => layout.clings(c)) { return spelling }
 
   var visible = "", small = ""
   for c in spelling.chars {
@@ -83,7 +84,7 @@ pub fn reading(spelling: Str, edition: Edition) -> Text {
   unicode.nfc(small)
 }
 
-pub fn name_of(spelling: Str, edition: Edition = layout.newest) -> Text {
+pub fn name_of(spelling: Str, edition: Edition) -> Text {
   claim result == plain_form(reading(spelling, edition))
 
   plain_name(reading(spelling, edition))
@@ -195,7 +196,7 @@ pub spec fn only_loses_words(before: Page, after: Page) -> Bool {
     }
 }
 
-pub fn Page.new(text: Str, edition: Edition = layout.newest) -> Page {
+pub fn Page.new(text: Str, edition: Edition) -> Page {
   claim result.edition == edition
   claim every plot in result.plots { not plot.is_eaten }
 

@@ -1,3 +1,5 @@
+import ./helpers { page_of, word_of }
+
 fn Page.text(self) -> Text { List.filled_by(@rows.size, row => @row_text(row)).join("\n") }
 
 fn Page.eat_if_there(edit self, at: Size) {
@@ -5,21 +7,21 @@ fn Page.eat_if_there(edit self, at: Size) {
 }
 
 test "an eaten word leaves a hole, and its punctuation" {
-  var page = Page("\"Don't,\" said Zoë.\n\n书虫 ok")
+  var page = page_of("\"Don't,\" said Zoë.\n\n书虫 ok")
   for at in [0, 2, 3] { page.eat_if_there(at) }
   expect page.text() == "\"░░░░░,\" said ░░░.\n\n░░虫 ok"
   expect page.words_left() == 3
 }
 
 test "a word knows its letters, its name and its place" {
-  word = Page("one\n书 Don’t").plots[2].word
+  word = page_of("one\n书 Don’t").plots[2].word
   expect word.letters == ['d', 'o', 'n', 't']
-  expect word.name == name_of("DON'T")
+  expect word.name == name_of("DON'T", editions.newest)
   expect word.spot == Spot { row: 1, column: 3 }
 }
 
 fn letters_in(spelling: Str) -> Text {
-  Word(spelling, Spot { row: 0, column: 0 }).letters.map(letter => "{letter}").join("")
+  word_of(spelling).letters.map(letter => "{letter}").join("")
 }
 
 test letters_in {
@@ -35,7 +37,7 @@ test letters_in {
 }
 
 test "no row changes its length as the page is eaten" (text: Text, meals: List<u8>) {
-  fresh = Page(text + " naïve q\u{301}x 书虫 किताब")
+  fresh = page_of(text + " naïve q\u{301}x 书虫 किताब")
   var page = copy fresh
   for meal in meals {
     page.eat_if_there(Int(meal) % page.plots.size)
@@ -65,7 +67,7 @@ table Scrap   | text: Str {
 
 // Measures each row as it's printed, with every word at its spot and nothing moved by a hole.
 fn expect_nothing_shifts(text: Str) {
-  var page = Page(text)
+  var page = page_of(text)
   widths = List.filled_by(page.rows.size, row => unicode.display_width(page.row_text(row)))
   for at in 0..page.plots.size {
     word = copy page.plots[at].word

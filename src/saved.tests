@@ -1,6 +1,6 @@
 import random
+import ./editions { Edition }
 import ./helpers { fed_worm, worm_on }
-import ./layout { Edition }
 import ./play
 import ./story
 

@@ -1,5 +1,5 @@
 import random
-import ./helpers { game_on }
+import ./helpers { game_on, word_of }
 
 fn worm_of(segments: Int) -> Body {
   var worm = Body(), rng = random.new(1)
@@ -93,8 +93,8 @@ test "the stomach shows its newest 30 letters, and whether it's clogged" {
 test "loves and loathings are listed apart" {
   var known = Tastes()
   for _ in 0..5 {
-    _ = known.remember(Word("ox", page.Spot { row: 0, column: 0 }), :loathes)
-    _ = known.remember(Word("yak", page.Spot { row: 0, column: 0 }), :loves)
+    _ = known.remember(word_of("ox"), :loathes)
+    _ = known.remember(word_of("yak"), :loves)
   }
 
   expect taste_lines(known) == ["Loves    \"yak\", y-words", "Loathes  \"ox\", o-words"]
