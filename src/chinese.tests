@@ -4,7 +4,7 @@ import unicode
 import ./editions { newest }
 import ./helpers { page_of, rows_of }
 import ./layout
-import ./page
+import ./words { name_of, words_in }
 
 test "Chinese that was wrapped for a wider screen fills its rows" {
   line = "天地玄黄宇宙洪".repeat(5)
@@ -137,8 +137,8 @@ table Odd    | text: Str {
 
 test "filling never loses, joins, splits or reorders words" (lead: u8, odds: List<Odd>) {
   text = "书".repeat(31 + lead % 30) + odds.map(odd => odd.text).join("")
-  words = text.lines().flat_map(line => layout.words_in(line))
-  expect names_on(text) == words.map(word => page.name_of(word, newest))
+  found = text.lines().flat_map(line => words_in(line))
+  expect names_on(text) == found.map(word => name_of(word, newest))
 }
 
 test "filling keeps the words on each side of a line break, wherever in a row that falls" {
@@ -146,8 +146,8 @@ test "filling keeps the words on each side of a line break, wherever in a row th
   for left in Odd.all {
     for right in Odd.all {
       lines: List<Text> = ["{lead}{left.text}", "{right.text}a"]
-      words = lines.flat_map(line => layout.words_in(line))
-      expect names_on(lines.join("\n")) == words.map(word => page.name_of(word, newest))
+      found = lines.flat_map(line => words_in(line))
+      expect names_on(lines.join("\n")) == found.map(word => name_of(word, newest))
     }
   }
 }

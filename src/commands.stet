@@ -4,7 +4,7 @@ import ./body
 import ./editions { Edition }
 import ./game { Direction }
 import ./layout
-import ./page
+import ./words
 
 // What a worm is saved as.
 pub type Name = Text where 1 <= it.size <= 20 and it.bytes.all(c => c is 'a'..='z' | '0'..='9')
@@ -68,9 +68,9 @@ pub fn parse(line: Str, edition: Edition) -> Command {
 
   match verb {
     "eat" | "e" => {
-      words = layout.words_in(rest)
-      if words.is_empty() { fail Mistake.eat_what }
-      :eat(words)
+      named = words.words_in(rest)
+      if named.is_empty() { fail Mistake.eat_what }
+      :eat(named)
     }
     "go" | "g" => parse_go(rest)
     "spit" => :spit(parse_letter(rest) else fail Mistake.spit_what)
@@ -92,14 +92,14 @@ fn parse_go(typed: Str) -> Command {
   }
 
   if rest is not none { fail Mistake.go_where }
-  [word] = layout.words_in(first) else fail Mistake.go_where
+  [word] = words.words_in(first) else fail Mistake.go_where
   :go(word)
 }
 
 // Returns the letter as the stomach holds it, or none if there's anything else to be seen.
 fn parse_letter(typed: Str) -> Char? {
-  seen = page.reading(unicode.nfc(typed), editions.newest).replace(" ", "").char_list()
-  if seen is [letter] and unicode.is_letter(letter) { page.small_letter(letter) } else { none }
+  seen = words.reading(unicode.nfc(typed), editions.newest).replace(" ", "").char_list()
+  if seen is [letter] and unicode.is_letter(letter) { words.small_letter(letter) } else { none }
 }
 
 fn step_count(typed: Str) -> Size {

@@ -2,11 +2,13 @@
 import random
 import ./body { Body }
 import ./editions { Edition }
+import ./geometry { Spot }
 import ./layout
 import ./mood { Cheer, Event, Mood }
-import ./page { Page, Plot, Spot }
+import ./page { Page, Plot }
 import ./tastes { Flavor, Taste, Tastes }
 import ./treats
+import ./words
 
 pub const bites_per_day = 3
 
@@ -288,8 +290,8 @@ spec fn comes_first(plots: [Plot], spot: Spot, at: Int, other: Int) -> Bool {
 }
 
 spec fn is_copy(plot: Plot, spelling: Str) -> Bool {
-  page.plain_form(page.reading(plot.word.spelling, plot.word.edition))
-    == page.plain_form(page.reading(spelling, plot.word.edition))
+  words.plain_form(words.reading(plot.word.spelling, plot.word.edition))
+    == words.plain_form(words.reading(spelling, plot.word.edition))
 }
 
 spec fn is_uneaten_copy(plot: Plot, spelling: Str) -> Bool {
@@ -325,7 +327,7 @@ spec fn Game.is_fair(self, refusal: Refusal, spelling: Str) -> Bool {
 }
 
 // Finds the nearest uneaten word that passes the test. A tie goes to the one that's read first.
-pub fn nearest_where(home: Page, spot: Spot, test: fn(page.Word) -> Bool) -> Size? {
+pub fn nearest_where(home: Page, spot: Spot, test: fn(words.Word) -> Bool) -> Size? {
   claim if result is some(at) { at < home.plots.size and not home.plots[at].is_eaten }
   claim if result is some(at) { test(home.plots[at].word) }
   claim every other, plot in home.plots {
@@ -369,7 +371,7 @@ pub fn Game.find(self, spelling: Str) -> Size {
     refusal is :no_such_word | :already_eaten and @is_fair(refusal, spelling)
   }
 
-  name = page.name_of(spelling, @page.edition)
+  name = words.name_of(spelling, @page.edition)
   nearest_where(@page, @spot, word => word.name == name) else {
     if @page.plots.any(plot => plot.word.name == name) { fail Refusal.already_eaten }
     fail Refusal.no_such_word
@@ -488,7 +490,7 @@ pub fn Game.eat_at(edit self, at: Size) -> Meal {
   Meal { at, steps, events, new_tastes }
 }
 
-fn reactions(word: page.Word, known: Tastes, fed: Body) -> List<Event> {
+fn reactions(word: words.Word, known: Tastes, fed: Body) -> List<Event> {
   var events = List<Event>()
   if treats.is_treat(word.name) { events.push(:treat) }
   match known.toward(word) {

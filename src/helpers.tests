@@ -5,11 +5,13 @@ import server/scenarios
 import ./commands { Command }
 import ./editions { Edition, newest }
 import ./game { Direction, Game }
+import ./geometry { Spot }
 import ./layout
 import ./main
-import ./page { Page, Spot, Word }
+import ./page { Page }
 import ./play { Reply }
 import ./saved { Worm }
+import ./words { Word }
 
 pub fn word_of(spelling: Str) -> Word { Word(spelling, Spot { row: 0, column: 0 }, newest) }
 

@@ -1,16 +1,11 @@
-// Sets any text in rows, and tells its words from what lies between them.
+// Sets any text in rows.
 import unicode
 import unicode/wrapping
 import ./chinese
 import ./editions { Edition }
+import ./words { Token }
 
 pub const page_width = 60
-
-// A word, or a run of the spaces, digits and punctuation between words.
-pub type Token { pub readonly text: Text, pub readonly is_word: Bool }
-  claim if @is_word { has_letter(@text) }
-
-pub spec fn has_letter(text: Str) -> Bool { text.chars.remaining().any(c => unicode.is_letter(c)) }
 
 // Returns the page's rows, with an empty one between paragraphs.
 pub fn typeset(text: Str, edition: Edition) -> List<List<Token>> {
@@ -65,13 +60,6 @@ fn is_blank(c: Char) -> Bool {
     or (unicode.is_default_ignorable(c) and (unicode.char_width(c) > 0 or unicode.is_letter(c)))
 }
 
-// Finds the words in a line that the player typed, just as they're found on a new page.
-pub fn words_in(line: Str) -> List<Text> {
-  tokens_of(unicode.nfc(line), editions.newest)
-    .filter(token => token.is_word)
-    .map(token => token.text)
-}
-
 // A paragraph whose lines all fit keeps them, since it may be a poem.
 fn reflow(paragraph: [Text], edition: Edition) -> List<Text> {
   if paragraph.all(line => unicode.display_width(line) <= page_width) { return copy paragraph }
@@ -97,7 +85,7 @@ fn fill_chinese(text: Str, edition: Edition) -> List<Text> {
       }
 
       // The stretch starts a row, and is broken between its words if it's too long for one.
-      for tokens in break_to_fit(tokens_of(stretch, edition)) {
+      for tokens in break_to_fit(words.tokens_of(stretch, edition)) {
         if not row.is_empty() { rows.push(row) }
         row = tokens.map(token => token.text).join("")
         column = unicode.display_width(row)
@@ -116,11 +104,11 @@ pub fn wrap(text: Str, width: Int) -> List<Text> {
 // A few letters merge with an emoji beside them into one picture, and the row would shift when they
 // were eaten. Zero-width spaces keep such a line's tokens apart.
 fn kept_apart(line: Str, edition: Edition) -> List<Token> {
-  var tokens = tokens_of(line, edition)
+  var tokens = words.tokens_of(line, edition)
   if line.is_ascii() { return tokens }
   if tokens.sum(token => unicode.display_width(token.text)) != unicode.display_width(line) {
     for edit token in tokens {
-      if not token.is_word { token.text = "\u{200b}{token.text}\u{200b}" }
+      if not token.is_word { token = words.gap("\u{200b}{token.text}\u{200b}") }
     }
   }
 
@@ -143,51 +131,4 @@ fn break_to_fit(take tokens: List<Token>) -> List<List<Token>> {
 
   rows.push(row)
   rows
-}
-
-fn tokens_of(line: Str, edition: Edition) -> List<Token> {
-  chars = line.char_list()
-  var tokens = List<Token>(), at = 0
-  while at < chars.size {
-    first = chars[at]
-    is_word = starts_word(first)
-    var text = ""
-    loop {
-      text.push_char(chars[at])
-      at += 1
-      if at == chars.size { break }
-      if is_word and not continues_word(first, chars, at, edition) { break }
-      if not is_word and starts_word(chars[at]) { break }
-    }
-
-    tokens.push(Token { text, is_word })
-  }
-
-  tokens
-}
-
-fn starts_word(c: Char) -> Bool { unicode.is_letter(c) and unicode.char_width(c) > 0 }
-
-// Chinese has no spaces, so each of its characters counts as a word.
-fn stands_alone(c: Char) -> Bool { unicode.script(c) is :han }
-
-// A mark belongs to what comes before it, and so does what can't be seen, such as a joiner.
-pub fn clings(c: Char) -> Bool {
-  unicode.category(c) is :nonspacing_mark | :spacing_mark | :enclosing_mark
-    or unicode.is_default_ignorable(c)
-}
-
-fn continues_word(first: Char, chars: [Char], at: Int, edition: Edition) -> Bool {
-  c = chars[at]
-  if clings(c) { return true }
-  if stands_alone(first) { return false }
-
-  // An apostrophe belongs to a word only if the word goes on after it.
-  next = if c is '\'' | '’' or (c == '‘' and edition.left_quote) {
-    chars[at + 1..].first_where(later => not unicode.is_default_ignorable(later))
-  } else {
-    c
-  }
-
-  next is some(letter) and unicode.is_letter(letter) and not stands_alone(letter)
 }

@@ -1,28 +1,6 @@
 import ./editions { newest }
 import ./helpers { rows_of }
 
-fn words_of(text: Str) -> List<Text> {
-  typeset(text, newest).flat_map(row => row.filter(token => token.is_word).map(token => token.text))
-}
-
-test "a word is a run of letters, in any script" {
-  expect words_of("'Don't,' said the well-read 2nd owl.")
-    == ["Don't", "said", "the", "well", "read", "nd", "owl"]
-  expect words_of("l’été, Червь, किताब") == ["l’été", "Червь", "किताब"]
-  expect words_of("本を食べる") == ["本", "を", "食", "べる"]
-  expect words_of("cafe\u{301} book\u{ad}worm") == ["café", "bookworm"]
-  expect words_of("12 + 3 ...").is_empty()
-}
-
-test "an accent joins its letter, even if a dropped character came between them" {
-  expect words_of("cafe{each("\u{ad}", "\u{feff}", "\u{7}")}\u{301}") == ["caf\u{e9}"]
-}
-
-test "a Chinese character is a word by itself, even with a mark after it" {
-  expect words_of("葛\u{e0100}の町") == ["葛\u{e0100}", "の", "町"]
-  expect words_of("书\u{301}\u{302}'s") == ["书\u{301}\u{302}", "s"]
-}
-
 test "a break between words is never invisible" {
   expect rows_of("ภาษา\u{200b}ไทย\u{3164}ok\n\u{200b}\nend") == ["ภาษา ไทย ok", "", "end"]
 }

@@ -2,9 +2,10 @@
 import unicode
 import ./commands
 import ./editions { newest }
+import ./geometry { Spot }
 import ./helpers { command_of, game_if_any, game_on, page_of, replies, says }
 import ./layout
-import ./page
+import ./words
 
 fn characters_where(test: fn(Char) -> Bool) -> List<Char> {
   var found = List<Char>()
@@ -178,7 +179,7 @@ table Neighbor | text: Str {
   joiner       | "\u{200d}"
 }
 
-fn names_and_spots(text: Str) -> List<(Text, page.Spot)> {
+fn names_and_spots(text: Str) -> List<(Text, Spot)> {
   page_of(text).plots.map(plot => (plot.word.name, plot.word.spot))
 }
 
@@ -352,7 +353,7 @@ test "an invisible character changes no letter, after it or before its marks" {
   ) {
     plain = unicode.nfc("{letter}")
     hidden = unicode.nfd(plain).char_list().map(c => "{c}\u{34f}").join("")
-    expect page.name_of(hidden, newest) == page.name_of(plain, newest)
+    expect words.name_of(hidden, newest) == words.name_of(plain, newest)
   }
 
   expect command_of("spit E{each("\u{34f}", "\u{200d}", "\u{fe0f}")}\u{301}") == :spit('é')

@@ -5,12 +5,13 @@ import ./editions
 import ./game { Game }
 import ./layout
 import ./page { Page, Plot }
+import ./words
 
 // Returns the uneaten words that make up a copy of the typed word, in reading order. The list is
 // empty if `Game.find` should answer.
 pub fn find(state: Game, typed: Str) -> List<Size> {
   if state.page.edition is not :first { return [] }
-  name = page.name_of(typed, :first)
+  name = words.name_of(typed, :first)
   is_there = state.page.plots.any(plot => not plot.is_eaten and plot.word.name == name)
   if is_there and not name.contains("'") { return [] }
 
@@ -18,7 +19,7 @@ pub fn find(state: Game, typed: Str) -> List<Size> {
   copies = runs(state.page).filter(run => name_today(spelling(state.page, run)) == wanted)
 
   // The worm may crave the very letters that were typed, so those come before a nearer copy.
-  exact = copies.filter(run => page.name_of(spelling(state.page, run), :first) == name)
+  exact = copies.filter(run => words.name_of(spelling(state.page, run), :first) == name)
   best = if exact.is_empty() { copies } else { exact }
   best.min_by(run => state.steps_to(run[0])) else []
 }
@@ -26,7 +27,7 @@ pub fn find(state: Game, typed: Str) -> List<Size> {
 // The name that this spelling would have on a new page.
 fn name_today(word: Str) -> Text {
   if word.is_ascii() { return word.lower_ascii() }
-  page.name_of(unicode.nfc(layout.tidy(word, editions.newest)), editions.newest)
+  words.name_of(unicode.nfc(layout.tidy(word, editions.newest)), editions.newest)
 }
 
 // Groups the uneaten words that would be one on a new page.
@@ -51,7 +52,7 @@ fn runs(home: Page) -> List<List<Size>> {
 fn is_one_word(left: Plot, gap: Str, right: Plot) -> Bool {
   not left.is_eaten
     and gap.contains("‘")
-    and layout.words_in(left.word.spelling + gap + right.word.spelling).size == 1
+    and words.words_in(left.word.spelling + gap + right.word.spelling).size == 1
 }
 
 fn spelling(home: Page, run: [Size]) -> Text {

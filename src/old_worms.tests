@@ -3,8 +3,8 @@
 import codec
 import server/scenarios { run_command }
 import ./game { Game }
+import ./geometry { Spot }
 import ./helpers { fed_worm, game_on, graze_to_the_end, replies, with_tool }
-import ./page { Spot }
 import ./play
 import ./saved { Worm }
 

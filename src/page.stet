@@ -1,123 +1,11 @@
 // The text that the worm lives in. The only thing that can happen to it is that a word is eaten.
 import unicode
 import ./editions { Edition }
+import ./geometry { Spot }
 import ./layout
+import ./words { Token, Word }
 
 pub const hole_mark = "░"
-
-// Rows and columns count from 0. The margin's columns are negative.
-pub data Spot { row: Int, column: Int }
-
-pub type Word {
-  pub readonly spelling: Text,
-  pub readonly name: Text,  // What's compared when the player names a word.
-  pub readonly letters: List<Char>,
-  pub readonly spot: Spot,  // Where the word begins.
-  pub readonly edition: Edition,
-}
-  // A word feeds the worm the letters that it's spelled with, and no others.
-  claim @letters == letters_of(reading(@spelling, @edition))
-  claim every letter: Char { @letters.count_of(letter) == @times_spelled(letter) }
-
-  claim @letters.size > 0
-  claim @name == plain_form(reading(@spelling, @edition))
-
-// Two readings name the same word if they differ only in case, in the shape of an apostrophe, or
-// in characters that can't be seen.
-pub spec fn plain_form(spelling: Str) -> [u8] {
-  spelling.chars.remaining().flat_map(c => {
-    if unicode.is_letter(c) {
-      "{caseless(c)}".bytes
-    } else if unicode.is_default_ignorable(c) {
-      []
-    } else if c is '‘' | '’' {
-      "'".bytes
-    } else {
-      "{c}".bytes
-    }
-  })
-}
-
-// How often a word has this letter, in either case.
-pub spec fn Word.times_spelled(self, letter: Char) -> Int {
-  reading(@spelling, @edition).chars
-    .remaining()
-    .count(c => unicode.is_letter(c) and caseless(c) == letter)
-}
-
-spec fn caseless(letter: Char) -> Char {
-  opaque
-  unicode.fold_char(unicode.lower_char(letter))
-}
-
-pub fn Word.new(spelling: Str, spot: Spot, edition: Edition) -> Word {
-  proved require layout.has_letter(spelling)
-
-  as_read = reading(spelling, edition)
-  letters = letters_of(as_read)
-  if letters.is_empty() {
-    panic("a letter is still one when its marks are joined to it")
-  }
-
-  Word { spelling, name: plain_name(as_read), letters, spot, edition }
-}
-
-// Joins and orders a word's marks as if it were in small letters, with nothing invisible between
-// them. That's needed because H̱ is two characters where ẖ is one, and a joiner keeps marks apart.
-pub fn reading(spelling: Str, edition: Edition) -> Text {
-  claim if edition is :first or not spelling.chars.remaining().any(c => layout.clings(c)) {
-    result == spelling
-  }
-
-  if not edition.joins_marks or not spelling.chars.any(c => layout.clings(c)) { return spelling }
-
-  var visible = "", small = ""
-  for c in spelling.chars {
-    if not unicode.is_default_ignorable(c) { visible.push_char(c) }
-  }
-
-  // İ is the one letter that's joined only as a capital.
-  for c in unicode.nfc(visible.replace("i", "I")).chars {
-    small.push_char(if unicode.is_letter(c) { small_letter(c) } else { c })
-  }
-
-  unicode.nfc(small)
-}
-
-pub fn name_of(spelling: Str, edition: Edition) -> Text {
-  claim result == plain_form(reading(spelling, edition))
-
-  plain_name(reading(spelling, edition))
-}
-
-// A name keeps each letter as the worm tastes it, so all of a word's copies make the same meal.
-fn plain_name(spelling: Str) -> Text {
-  claim result == plain_form(spelling)
-
-  var name = ""
-  for c in spelling.chars {
-    invariant name.bytes + plain_form(_rest) == plain_form(spelling)
-
-    if unicode.is_letter(c) {
-      name.push_char(small_letter(c))
-    } else if not unicode.is_default_ignorable(c) {
-      name.push_char(if c is '‘' | '’' { '\'' } else { c })
-    }
-  }
-
-  name
-}
-
-fn letters_of(spelling: Str) -> List<Char> {
-  spelling.char_list().filter(c => unicode.is_letter(c)).map(c => small_letter(c))
-}
-
-// Capitals taste the same as small letters. Folding alone would miss İ, and lowering would miss ς.
-pub fn small_letter(letter: Char) -> Char {
-  claim result == caseless(letter)
-
-  unicode.fold_char(unicode.lower_char(letter))
-}
 
 pub data Plot { word: Word, is_eaten: Bool }
 
@@ -249,7 +137,7 @@ pub fn Page.new(text: Str, edition: Edition) -> Page {
   Page { plots, rows, edition }
 }
 
-spec fn stands_for(pieces: [Piece], tokens: [layout.Token], plots: [Plot]) -> Bool {
+spec fn stands_for(pieces: [Piece], tokens: [Token], plots: [Plot]) -> Bool {
   pieces.size == tokens.size and every i, token in tokens {
     match pieces[i] {
       :gap(text) => not token.is_word and text == token.text

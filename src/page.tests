@@ -1,4 +1,4 @@
-import ./helpers { page_of, word_of }
+import ./helpers { page_of }
 
 fn Page.text(self) -> Text { List.filled_by(@rows.size, row => @row_text(row)).join("\n") }
 
@@ -16,24 +16,8 @@ test "an eaten word leaves a hole, and its punctuation" {
 test "a word knows its letters, its name and its place" {
   word = page_of("one\n书 Don’t").plots[2].word
   expect word.letters == ['d', 'o', 'n', 't']
-  expect word.name == name_of("DON'T", editions.newest)
+  expect word.name == words.name_of("DON'T", editions.newest)
   expect word.spot == Spot { row: 1, column: 3 }
-}
-
-fn letters_in(spelling: Str) -> Text {
-  word_of(spelling).letters.map(letter => "{letter}").join("")
-}
-
-test letters_in {
-  "Mississippi" => "mississippi"
-  "O'Clock"     => "oclock"
-  "ÉTÉ"         => "été"
-  "Червь"       => "червь"
-  "ΟΔΌΣ"        => "οδόσ"
-  "οδός"        => "οδόσ"
-  "Straße"      => "straße"
-  "q\u{301}"    => "q"
-  "书"          => "书"
 }
 
 test "no row changes its length as the page is eaten" (text: Text, meals: List<u8>) {

@@ -1,8 +1,9 @@
 // Carries out the player's commands, and tells what came of them.
 import ./commands { Command, Name }
 import ./game { Game, Meal, Night, Refusal }
+import ./geometry { Spot }
 import ./old_pages
-import ./page { Spot }
+import ./page
 import ./tastes
 import ./view
 

@@ -1,6 +1,6 @@
 // Makes up a short story for a worm to live in.
 import random
-import ./layout
+import ./words
 
 // Each paragraph is one sentence from each of its lists. A name in angle brackets is a slot, which
 // is filled the same way throughout a story.
@@ -71,7 +71,7 @@ pub fn generate(edit rng: random.Rng) -> Text {
   paragraphs = outline.map(beats => beats.map(sentences => pick(sentences, edit rng)).join(" "))
   var story = paragraphs.join("\n\n")
   for slot in Slot.all {
-    story = story.replace("<{slot.name}>", pick(layout.words_in(slot.choices), edit rng))
+    story = story.replace("<{slot.name}>", pick(words.words_in(slot.choices), edit rng))
   }
 
   story

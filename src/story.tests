@@ -7,10 +7,10 @@ fn story_for(seed: Int) -> Text {
 
 test "a story has every slot filled, and plenty to eat" (seed: Int) {
   story = story_for(seed)
-  words = layout.words_in(story)
+  found = words.words_in(story)
   expect not story.contains("<")
-  expect words.size >= 70
-  expect words.count(word => treats.is_treat(word)) >= 5
+  expect found.size >= 70
+  expect found.count(word => treats.is_treat(word)) >= 5
 }
 
 test "a seed gives its own story, every time" {

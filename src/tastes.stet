@@ -1,6 +1,6 @@
 // The likes and dislikes that repeated meals leave behind.
 import bytes { Bytes }
-import ./page { Word }
+import ./words { Word }
 
 // Every word has two flavors: its own, and that of its first letter.
 pub type Flavor = word(Text) | initial(Char)

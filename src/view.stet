@@ -3,9 +3,9 @@ import unicode
 import ./body { Body }
 import ./game { Game }
 import ./layout { page_width }
-import ./page { Word }
 import ./tastes { Flavor, Taste, Tastes }
 import ./treats
+import ./words { Word }
 
 const margin_width = 6
 const label_width = 9
