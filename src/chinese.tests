@@ -1,6 +1,5 @@
 // Fills paragraphs of Chinese again: a few by hand, and drawn ones against a plain model of the
 // rules in NOTES.md.
-import unicode
 import ./editions { newest }
 import ./helpers { page_of, rows_of }
 import ./layout

@@ -1,9 +1,9 @@
 // Reads what the player typed.
 import unicode
 import ./body
+import ./cleaning
 import ./editions { Edition }
 import ./game { Direction }
-import ./layout
 import ./words
 
 // What a worm is saved as.
@@ -60,7 +60,7 @@ pub const help: List<Text> = [
 
 // A ligature stays as it was typed if the page's edition keeps it, since it's then a letter.
 pub fn parse(line: Str, edition: Edition) -> Command {
-  tidied = layout.tidy(line, edition)
+  tidied = cleaning.tidy(line, edition)
   (first, after_first) = tidied.cut(' ')
   verb = first.lower_ascii()
   rest = after_first else ""

@@ -1,10 +1,10 @@
 // Names words in every script as a player would, and looks at what the worm then eats.
 import unicode
+import ./cleaning
 import ./commands
 import ./editions { newest }
 import ./geometry { Spot }
 import ./helpers { command_of, game_if_any, game_on, page_of, replies, says }
-import ./layout
 import ./words
 
 fn characters_where(test: fn(Char) -> Bool) -> List<Char> {
@@ -246,7 +246,7 @@ test "a printer's form is its plain letters, on the page and when it's typed" {
 test "any other letter stays whole" {
   for letter in characters_where(c => unicode.is_letter(c) and not is_printers_form(c)) {
     if unicode.is_default_ignorable(letter) { continue }
-    expect layout.tidy("{letter}", newest) == "{letter}"
+    expect cleaning.tidy("{letter}", newest) == "{letter}"
   }
 }
 
@@ -325,7 +325,7 @@ test "a joiner between two vowel marks doesn't have to be typed" {
 
 // The other invisible characters are set as spaces.
 fn is_hidden_in_words(c: Char) -> Bool {
-  unicode.is_default_ignorable(c) and not layout.tidy("a{c}b", newest).contains(" ")
+  unicode.is_default_ignorable(c) and not cleaning.tidy("a{c}b", newest).contains(" ")
 }
 
 test "an invisible character changes no word's name or letters, wherever it stands" {

@@ -1,9 +1,9 @@
 // Finds what a player means on a first-edition page, whose words aren't all the ones that its text
 // would have today. There, It‘s is the two words "It" and "s", and ĳs has other letters than ijs.
 import unicode
+import ./cleaning
 import ./editions
 import ./game { Game }
-import ./layout
 import ./page { Page, Plot }
 import ./words
 
@@ -27,7 +27,7 @@ pub fn find(state: Game, typed: Str) -> List<Size> {
 // The name that this spelling would have on a new page.
 fn name_today(word: Str) -> Text {
   if word.is_ascii() { return word.lower_ascii() }
-  words.name_of(unicode.nfc(layout.tidy(word, editions.newest)), editions.newest)
+  words.name_of(unicode.nfc(cleaning.tidy(word, editions.newest)), editions.newest)
 }
 
 // Groups the uneaten words that would be one on a new page.

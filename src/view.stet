@@ -1,6 +1,7 @@
 // Draws the page and the worm, as lines of text.
 import unicode
 import ./body { Body }
+import ./breaks
 import ./game { Game }
 import ./layout { page_width }
 import ./tastes { Flavor, Taste, Tastes }
@@ -195,7 +196,7 @@ pub fn taste_lines(known: Tastes) -> List<Text> {
     flavors = known.formed.keys().filter(flavor => known.formed[flavor] == taste)
     if flavors.is_empty() { continue }
     listed = flavors.map(flavor => flavor_text(flavor)).join(", ")
-    for at, line in layout.wrap(listed, page_width - label_width) {
+    for at, line in breaks.at_spaces(listed, page_width - label_width) {
       lines.push(labeled(if at == 0 { taste_label(taste) } else { "" }, line))
     }
   }
