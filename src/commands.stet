@@ -3,7 +3,7 @@ import unicode
 import ./body
 import ./cleaning
 import ./editions { Edition }
-import ./game { Direction }
+import ./geometry { Direction }
 import ./words
 
 // What a worm is saved as.
@@ -45,7 +45,7 @@ pub const help: List<Text> = [
   "save NAME     keep the worm in NAME.worm, now and after every move",
   "quit          close the book",
   "",
-  "A step is one line up or down, or {game.stride} characters sideways.",
+  "A step is one line up or down, or {geometry.stride} characters sideways.",
   "The worm grows in its sleep, once it holds every letter it craves.",
   "More than {body.stomach_room} unused letters clog it, and then it won't eat.",
   "It passes a few each night, and all of them after a day's fast.",

@@ -1,8 +1,10 @@
 // A worm's days on its page: tunneling, eating and sleeping.
+part progress
+
 import random
 import ./body { Body }
 import ./editions { Edition }
-import ./geometry { Spot }
+import ./geometry { Direction, Spot, distance, margin, steps_between, stride }
 import ./layout
 import ./mood { Cheer, Event, Mood }
 import ./page { Page, Plot }
@@ -11,10 +13,6 @@ import ./treats
 import ./words
 
 pub const bites_per_day = 3
-
-// A step takes the worm one row up or down, or up to this many columns sideways.
-pub const stride = 6
-pub const margin = -2
 
 // How many unused letters pass in a night, unless the worm has fasted.
 const letters_passed = 6
@@ -89,50 +87,12 @@ spec fn is_in_range(plots: [Plot], spot: Spot, plot: Plot) -> Bool {
 pub type Refusal = no_such_word | already_eaten | clogged | no_bites | too_far(Int)
 pub type SpitRefusal = not_in_stomach | no_steps | irreplaceable
 
-pub table Direction | rows: Int | columns: Int {
-  up                | -1        | 0
-  down              | 1         | 0
-  left              | 0         | -stride
-  right             | 0         | stride
-}
-
 pub data Meal { at: Size, steps: Int, events: List<Event>, new_tastes: List<(Flavor, Taste)> }
 pub data Night { new_segment: List<Char>?, castings: List<Char>, has_fasted: Bool }
-
-// The steps between two spots, for claims. It shares nothing with the code, not even `stride`.
-pub spec fn distance(from: Spot, to: Spot) -> Int {
-  rows = max(to.row - from.row, from.row - to.row)
-  columns = max(to.column - from.column, from.column - to.column)
-  rows + (columns + 5) / 6
-}
-
-// The second spot is straight that way from the first, and at most this many steps from it.
-pub spec fn is_along(from: Spot, to: Spot, direction: Direction, steps: Int) -> Bool {
-  distance(from, to) <= steps and match direction {
-    :up => to.column == from.column and to.row <= from.row
-    :down => to.column == from.column and to.row >= from.row
-    :left => to.row == from.row and to.column <= from.column
-    :right => to.row == from.row and to.column >= from.column
-  }
-}
 
 // The worm is on the page or in its margin.
 pub spec fn Game.is_on_page(self) -> Bool {
   0 <= @spot.row < @page.rows.size and -2 <= @spot.column < 60
-}
-
-// No walk is shorter than the distance, if a step is one row or up to six columns.
-pub proof fn no_shortcut(from: Spot, next: Spot, goal: Spot) {
-  require (next.column == from.column and -1 <= next.row - from.row <= 1)
-    or (next.row == from.row and -6 <= next.column - from.column <= 6)
-  claim distance(from, goal) <= 1 + distance(next, goal)
-  claim (distance(from, goal) == 0) == (from == goal)
-}
-
-pub fn steps_between(from: Spot, to: Spot) -> Int {
-  claim result >= 0 and result == distance(from, to)
-
-  (to.row - from.row).abs() + (to.column - from.column).abs().ceil_div(stride)
 }
 
 // Returns none if the text has no words.
@@ -157,96 +117,6 @@ pub fn hatch(text: Str, take rng: random.Rng, edition: Edition) -> Game? {
     bites_left: bites_per_day,
     rng,
   }
-}
-
-// All of a game but its text, which never changes.
-pub data Progress {
-  is_eaten: List<Bool>,  // For each word, in reading order.
-  body: Body,
-  tastes: Tastes,
-  spot: Spot,
-  day: Int,
-  steps_left: Size,
-  bites_left: Size,
-  cheer: Cheer,
-  rng: random.Rng,
-  edition: Edition = :first,  // The files of first-edition worms may not say.
-}
-
-pub fn Game.progress(self) -> Progress {
-  Progress {
-    is_eaten: @page.plots.map(plot => plot.is_eaten),
-    body: @body,
-    tastes: @tastes,
-    spot: @spot,
-    day: @day,
-    steps_left: @steps_left,
-    bites_left: @bites_left,
-    cheer: @cheer,
-    rng: @rng,
-    edition: @page.edition,
-  }
-}
-
-// Returns none if the progress doesn't fit the text, or breaks one of the game's rules.
-pub fn resume(text: Str, take progress: Progress) -> Game? {
-  Progress { is_eaten, body, tastes, spot, day, steps_left, bites_left, cheer, rng, edition } =
-    take progress
-  home = try page_with_holes(text, edition, is_eaten)
-  if not (0 <= spot.row < home.rows.size and margin <= spot.column < layout.page_width) {
-    return none
-  }
-
-  if steps_left > Mood.blissful.steps or bites_left > bites_per_day { return none }
-  if not could_live_on(body, home) { return none }
-  Game { page: home, body, tastes, spot, day, steps_left, bites_left, cheer, rng }
-}
-
-// A game's text and its progress give back all of it.
-pub proof fn resumes_unchanged(text: Str, state: Game) {
-  require page.only_loses_words(Page(text, state.page.edition), state.page) and state.is_on_page()
-  claim if resume(text, state.progress()) returns outcome {
-    outcome is some(resumed) and identical(resumed, state)
-  }
-}
-
-fn page_with_holes(text: Str, edition: Edition, is_eaten: [Bool]) -> Page? {
-  claim (result is not none) == (is_eaten.size == Page(text, edition).plots.size)
-  claim if result is some(holey) {
-    page.only_loses_words(Page(text, edition), holey)
-      and every at, plot in holey.plots { plot.is_eaten == is_eaten[at] }
-  }
-
-  var home = Page(text, edition)
-  if is_eaten.size != home.plots.size { return none }
-  for at in 0..is_eaten.size {
-    if is_eaten[at] { home.eat(at) }
-  }
-
-  home
-}
-
-// Whether the worm is made of the page's eaten words, and craves what it can still get.
-fn could_live_on(worm: Body, home: Page) -> Bool {
-  claim result
-    == ((every letter: Char { worm.holds(letter) <= times_eaten(home.plots, letter) })
-      and (every letter in worm.craving { worm.stomach.has(letter) or is_left(home.plots, letter) })
-      and if worm.craving.is_empty() { is_bare(home.plots) and worm.segments.size > 0 })
-
-  if not worm.is_made_from(letters_eaten(home)) { return false }
-  if worm.craving.is_empty() { return home.words_left() == 0 and worm.segments.size > 0 }
-  worm.craving.all(letter => worm.stomach.has(letter) or has_left(home, letter))
-}
-
-fn letters_eaten(home: Page) -> List<Char> {
-  claim every letter: Char { result.count_of(letter) == times_eaten(home.plots, letter) }
-
-  var letters = List<Char>()
-  for plot in home.plots {
-    if plot.is_eaten { letters.extend(plot.word.letters) }
-  }
-
-  letters
 }
 
 fn has_left(home: Page, letter: Char) -> Bool {

@@ -6,14 +6,6 @@ test "a worm hatches in the margin, but not on a page without words" {
   expect game_if_any("1 + 2") is none
 }
 
-test "a step is one row, or up to six columns" {
-  from = Spot { row: 5, column: 20 }
-  sign = each(1, -1)
-  sideways = [0, 1, 6, 7, 12, 13].map(columns => Spot { row: 5, column: 20 + sign * columns })
-  expect sideways.map(to => steps_between(from, to)) == [0, 1, 1, 2, 2, 3]
-  expect steps_between(from, Spot { row: 5 + sign * 3, column: 27 }) == 5
-}
-
 test "the worm eats the nearest copy of a word, and the first if they tie" {
   var game = game_on("cat\ndog\ncat\nCAT")
   expect game.eat("Dog") == Meal { at: 1, steps: 2, events: [], new_tastes: [] }
@@ -276,35 +268,4 @@ test "a miserable worm recovers once it's fed" {
   }
 
   expect game.mood() == :content
-}
-
-test "a game resumes with its holes, its half-formed tastes and its next craving" {
-  text = "ox ox ox fox jumps quickly"
-  var state = game_on(text)
-  for _ in 0..2 { _ = state.eat("ox") }
-  var resumed = resume(text, state.progress()) else panic("the progress is from this text")
-  expect resumed.page.row_text(0) == "░░ ░░ ox fox jumps quickly"
-  expect resumed.eat("ox").new_tastes == [(:word("ox"), :loves)]
-  expect resumed.rng.next() == state.rng.next()
-}
-
-test "progress that no game could have made isn't resumed" {
-  var state = game_on("ab ab cd")
-  _ = state.eat("ab")
-  _ = state.eat("ab")
-  good = state.progress()
-  expect resume("ab ab cd", good) is not none
-  expect resume(each("", "ab ab", "ab ab cd ef", "ab ax cd", "ab ab xy"), good) is none
-  for bad in [
-    Progress { ..good, is_eaten: [true, false, false] },
-    Progress { ..good, body: Body() },
-    Progress { ..good, spot: Spot { row: 1, column: 0 } },
-    Progress { ..good, spot: Spot { row: -1, column: 0 } },
-    Progress { ..good, spot: Spot { row: 0, column: 60 } },
-    Progress { ..good, spot: Spot { row: 0, column: -3 } },
-    Progress { ..good, steps_left: 10 },
-    Progress { ..good, bites_left: 4 },
-  ] {
-    expect resume("ab ab cd", bad) is none
-  }
 }

@@ -4,8 +4,8 @@ import random
 import server/scenarios
 import ./commands { Command }
 import ./editions { Edition, newest }
-import ./game { Direction, Game }
-import ./geometry { Spot }
+import ./game { Game }
+import ./geometry { Direction, Spot }
 import ./layout
 import ./main
 import ./page { Page }

@@ -33,7 +33,7 @@ pub fn answer(edit state: Game, line: Str, kept_as: Name? = none) -> Reply {
   // An order to go in a direction moves the worm only that way, and no further than it said.
   spec order = some(commands.parse(line, old state.page.edition)) catch _ { none }
   claim if order is some(:move(direction, steps)) and (old state).is_on_page() {
-    game.is_along(old state.spot, state.spot, direction, steps)
+    geometry.is_along(old state.spot, state.spot, direction, steps)
   }
 
   // An order to spit takes only the letter that it named, and only from the stomach.
@@ -179,7 +179,7 @@ fn tunnel(edit state: Game, goal: Spot) -> List<Text> {
   steps = state.tunnel(goal)
   if steps == 0 { return ["The worm bumps into the edge of the page."] }
 
-  rest = game.steps_between(state.spot, goal)
+  rest = geometry.steps_between(state.spot, goal)
   unfinished = if rest == 0 { "" } else { ", with {rest} still to go" }
   ["The worm tunnels {steps_text(steps)}{unfinished}.", ""] + view.close_up(state)
 }
