@@ -7,7 +7,8 @@ import ./editions { Edition }
 import ./geometry { Direction, Spot, distance, margin, steps_between, stride }
 import ./layout
 import ./mood { Cheer, Event, Mood }
-import ./page { Page, Plot }
+import ./page { Page, Plot, holes, is_bare, is_left, times_eaten }
+import ./search { has_copy_within, is_nearest_copy, is_scented }
 import ./tastes { Flavor, Taste, Tastes }
 import ./treats
 import ./words
@@ -16,9 +17,6 @@ pub const bites_per_day = 3
 
 // How many unused letters pass in a night, unless the worm has fasted.
 const letters_passed = 6
-
-// Cravings come from the nearest word left, and from those up to this many steps beyond it.
-const scent_range = 4
 
 pub type Game {
   pub readonly page: Page,
@@ -46,54 +44,11 @@ pub type Game {
 
   claim every method { keeps_to_budget(old self, self) }
 
-// Only a new day brings more steps or bites. Until then, every move and every word is paid for.
-pub spec fn keeps_to_budget(before: Game, after: Game) -> Bool {
-  if after.day == before.day {
-    after.steps_left <= before.steps_left - distance(before.spot, after.spot)
-      and after.bites_left
-        == before.bites_left - (holes(after.page.plots) - holes(before.page.plots))
-  } else {
-    after.day == before.day + 1 and after.spot == before.spot and after.page == before.page
-  }
-}
-
-pub spec fn is_bare(plots: [Plot]) -> Bool {
-  every plot in plots { plot.is_eaten }
-}
-
-spec fn holes(plots: [Plot]) -> Int { plots.count(plot => plot.is_eaten) }
-
-spec fn times_eaten(plots: [Plot], letter: Char) -> Int {
-  plots.sum(plot => if plot.is_eaten { plot.word.times_spelled(letter) } else { 0 })
-}
-
-spec fn is_left(plots: [Plot], letter: Char) -> Bool {
-  any plot in plots { not plot.is_eaten and plot.word.times_spelled(letter) > 0 }
-}
-
-// The letter is in an uneaten word that's at most 4 steps beyond the nearest one.
-spec fn is_scented(plots: [Plot], spot: Spot, letter: Char) -> Bool {
-  any plot in plots {
-    is_in_range(plots, spot, plot) and plot.word.letters.has(letter)
-  }
-}
-
-spec fn is_in_range(plots: [Plot], spot: Spot, plot: Plot) -> Bool {
-  not plot.is_eaten and every other in plots {
-    other.is_eaten or distance(spot, plot.word.spot) <= distance(spot, other.word.spot) + 4
-  }
-}
-
-pub type Refusal = no_such_word | already_eaten | clogged | no_bites | too_far(Int)
+pub type Refusal = missing(search.Miss) | clogged | no_bites | too_far(Int)
 pub type SpitRefusal = not_in_stomach | no_steps | irreplaceable
 
 pub data Meal { at: Size, steps: Int, events: List<Event>, new_tastes: List<(Flavor, Taste)> }
 pub data Night { new_segment: List<Char>?, castings: List<Char>, has_fasted: Bool }
-
-// The worm is on the page or in its margin.
-pub spec fn Game.is_on_page(self) -> Bool {
-  0 <= @spot.row < @page.rows.size and -2 <= @spot.column < 60
-}
 
 // Returns none if the text has no words.
 pub fn hatch(text: Str, take rng: random.Rng, edition: Edition) -> Game? {
@@ -105,7 +60,7 @@ pub fn hatch(text: Str, take rng: random.Rng, edition: Edition) -> Game? {
   first = try fresh.plots.first()
   spot = Spot { row: first.word.spot.row, column: margin }
   var body = Body()
-  body.crave(letters_near(fresh, spot), edit rng)
+  body.crave(search.letters_near(fresh, spot), edit rng)
   Game {
     page: fresh,
     body,
@@ -119,135 +74,6 @@ pub fn hatch(text: Str, take rng: random.Rng, edition: Edition) -> Game? {
   }
 }
 
-fn has_left(home: Page, letter: Char) -> Bool {
-  claim result == is_left(home.plots, letter)
-
-  home.plots.any(plot => not plot.is_eaten and plot.word.letters.has(letter))
-}
-
-fn letters_near(home: Page, spot: Spot) -> List<Char> {
-  claim every letter in result { is_left(home.plots, letter) }
-  claim result.is_empty() == is_bare(home.plots)
-  claim every letter: Char { result.has(letter) == is_scented(home.plots, spot, letter) }
-
-  nearest = nearest_where(home, spot, _ => true) else return []
-  range = steps_between(spot, home.plots[nearest].word.spot) + scent_range
-  var letters = List<Char>()
-  for at, plot in home.plots {
-    invariant if at > nearest { letters.size > 0 }
-
-    // So far, there are just the letters of the words in range, and all of those.
-    invariant every letter in letters { is_scented(home.plots, spot, letter) }
-    invariant every seen in 0..at {
-      if is_in_range(home.plots, spot, home.plots[seen]) {
-        every letter in home.plots[seen].word.letters { letters.has(letter) }
-      }
-    }
-
-    if not plot.is_eaten and steps_between(spot, plot.word.spot) <= range {
-      letters.extend(plot.word.letters)
-    }
-  }
-
-  letters
-}
-
-// The word at `at` is nearer than the other, or else as near and read no later.
-spec fn comes_first(plots: [Plot], spot: Spot, at: Int, other: Int) -> Bool {
-  if not (0 <= at < plots.size and 0 <= other < plots.size) { return false }
-  lead = distance(spot, plots[other].word.spot) - distance(spot, plots[at].word.spot)
-  lead > 0 or (lead == 0 and at <= other)
-}
-
-spec fn is_copy(plot: Plot, spelling: Str) -> Bool {
-  words.plain_form(words.reading(plot.word.spelling, plot.word.edition))
-    == words.plain_form(words.reading(spelling, plot.word.edition))
-}
-
-spec fn is_uneaten_copy(plot: Plot, spelling: Str) -> Bool {
-  not plot.is_eaten and is_copy(plot, spelling)
-}
-
-spec fn Game.is_nearest_copy(self, at: Int, spelling: Str) -> Bool {
-  0 <= at < @page.plots.size
-    and is_uneaten_copy(@page.plots[at], spelling)
-    and every other, plot in @page.plots {
-      if is_uneaten_copy(plot, spelling) { comes_first(@page.plots, @spot, at, other) }
-    }
-}
-
-spec fn Game.has_copy_within(self, steps: Int, spelling: Str) -> Bool {
-  any plot in @page.plots {
-    is_uneaten_copy(plot, spelling) and distance(@spot, plot.word.spot) <= steps
-  }
-}
-
-// Whether this reason for refusing a word is true.
-spec fn Game.is_fair(self, refusal: Refusal, spelling: Str) -> Bool {
-  match refusal {
-    :no_such_word => every plot in @page.plots { not is_copy(plot, spelling) }
-    :already_eaten => (any plot in @page.plots { is_copy(plot, spelling) })
-      and every plot in @page.plots { not is_uneaten_copy(plot, spelling) }
-    :clogged => @body.is_clogged()
-    :no_bites => @bites_left == 0
-    :too_far(steps) => steps > @steps_left
-      and @has_copy_within(steps, spelling)
-      and not @has_copy_within(steps - 1, spelling)
-  }
-}
-
-// Finds the nearest uneaten word that passes the test. A tie goes to the one that's read first.
-pub fn nearest_where(home: Page, spot: Spot, test: fn(words.Word) -> Bool) -> Size? {
-  claim if result is some(at) { at < home.plots.size and not home.plots[at].is_eaten }
-  claim if result is some(at) { test(home.plots[at].word) }
-  claim every other, plot in home.plots {
-    if not plot.is_eaten and test(plot.word) {
-      result is some(at) and comes_first(home.plots, spot, at, other)
-    }
-  }
-
-  var nearest: Size? = none, fewest_steps = 0
-  for at, plot in home.plots {
-    invariant if nearest is some(best) {
-      best < at and fewest_steps == distance(spot, home.plots[best].word.spot)
-    }
-
-    // The word that's held beats every other that has been seen so far.
-    invariant every other in 0..at {
-      if not home.plots[other].is_eaten and test(home.plots[other].word) {
-        nearest is some(best) and comes_first(home.plots, spot, best, other)
-      }
-    }
-
-    if plot.is_eaten or not test(plot.word) { continue }
-    steps = steps_between(spot, plot.word.spot)
-    if nearest is none or steps < fewest_steps {
-      nearest = at
-      fewest_steps = steps
-    }
-  }
-
-  nearest
-}
-
-// Finds the nearest uneaten word with this spelling.
-pub fn Game.find(self, spelling: Str) -> Size {
-  claim if succeeds {
-    result < @page.plots.size and not @page.plots[result].is_eaten
-  }
-
-  claim if succeeds { @is_nearest_copy(result, spelling) }
-  claim if fails refusal {
-    refusal is :no_such_word | :already_eaten and @is_fair(refusal, spelling)
-  }
-
-  name = words.name_of(spelling, @page.edition)
-  nearest_where(@page, @spot, word => word.name == name) else {
-    if @page.plots.any(plot => plot.word.name == name) { fail Refusal.already_eaten }
-    fail Refusal.no_such_word
-  }
-}
-
 pub fn Game.mood(self) -> Mood { mood.mood_of(@body.is_clogged(), @cheer) }
 
 // The last word took a bite, so a worm that has all of its bites has slept since.
@@ -256,17 +82,6 @@ pub fn Game.is_moth(self) -> Bool {
 }
 
 pub fn Game.steps_to(self, at: Size) -> Int { steps_between(@spot, @page.plots[at].word.spot) }
-
-// Lists the words that today's steps could reach, nearest first, and each spelling only once.
-pub fn Game.in_reach(self) -> List<Size> {
-  var found = List<Size>()
-  for at, plot in @page.plots {
-    if not plot.is_eaten and @steps_to(at) <= @steps_left { found.push(at) }
-  }
-
-  var names = Set<Text>()
-  found.sorted_by(at => @steps_to(at)).filter(at => names.add(@page.plots[at].word.name))
-}
 
 // Returns where these steps would lead, stopping at the page's edge and at the day's last step.
 pub fn Game.spot_along(self, direction: Direction, steps: Size) -> Spot {
@@ -294,8 +109,8 @@ pub fn Game.tunnel(edit self, goal: Spot) -> Int {
   steps
 }
 
-// Tunnels to the nearest word with this spelling, and eats it.
-pub fn Game.eat(edit self, spelling: Str) -> Meal {
+// Tunnels to the nearest copy of the typed word, and eats it.
+pub fn Game.eat(edit self, typed: Str) -> Meal {
   claim if fails { identical(self, old self) }
   claim @day == old @day
   claim if succeeds { not @is_moth() }
@@ -304,11 +119,11 @@ pub fn Game.eat(edit self, spelling: Str) -> Meal {
   claim succeeds
     == (not (old @body).is_clogged()
       and old @bites_left > 0
-      and (old self).has_copy_within(old @steps_left, spelling))
-  claim if fails refusal { (old self).is_fair(refusal, spelling) }
+      and has_copy_within(old @page, old @spot, old @steps_left, typed))
+  claim if fails refusal { (old self).is_fair(refusal, typed) }
 
   // It eats the word that was named, and the nearest copy of that.
-  claim if succeeds { (old self).is_nearest_copy(result.at, spelling) }
+  claim if succeeds { is_nearest_copy(old @page, old @spot, result.at, typed) }
   claim if succeeds { result.steps == distance(old @spot, @spot) }
   claim @body.segments == old @body.segments and @body.craving == old @body.craving
 
@@ -325,7 +140,7 @@ pub fn Game.eat(edit self, spelling: Str) -> Meal {
       and @body.stomach == old @body.stomach + plot.word.letters
   }
 
-  @eat_at(@find(spelling))
+  @eat_at(search.find(@page, @spot, typed) catch miss { fail Refusal.missing(miss) })
 }
 
 // Tunnels to the word at this position in the page's plots, and eats it.
@@ -404,7 +219,7 @@ pub fn Game.spit(edit self, letter: Char) {
 
   if not @body.stomach.has(letter) { fail SpitRefusal.not_in_stomach }
   if @steps_left == 0 { fail SpitRefusal.no_steps }
-  if @body.craving.has(letter) and not has_left(@page, letter) { fail SpitRefusal.irreplaceable }
+  if @body.craving.has(letter) and not @page.has_left(letter) { fail SpitRefusal.irreplaceable }
 
   @steps_left -= 1
   @body.spit(letter)
@@ -452,7 +267,7 @@ pub fn Game.sleep(edit self) -> Night {
 
   has_fasted = @bites_left == bites_per_day
   new_segment = if @body.grow() { @body.segments.last() } else { none }
-  if @body.craving.is_empty() { @body.crave(letters_near(@page, @spot), edit @rng) }
+  if @body.craving.is_empty() { @body.crave(search.letters_near(@page, @spot), edit @rng) }
   castings = @body.digest(if has_fasted { @body.stomach.size } else { letters_passed })
 
   var events = List<Event>()
@@ -464,4 +279,34 @@ pub fn Game.sleep(edit self) -> Night {
   @steps_left = mood.mood_of(@body.is_clogged(), @cheer).steps
   @bites_left = bites_per_day
   Night { new_segment, castings, has_fasted }
+}
+
+// The terms that claims use.
+
+// Only a new day brings more steps or bites. Until then, every move and every word is paid for.
+pub spec fn keeps_to_budget(before: Game, after: Game) -> Bool {
+  if after.day == before.day {
+    after.steps_left <= before.steps_left - distance(before.spot, after.spot)
+      and after.bites_left
+        == before.bites_left - (holes(after.page.plots) - holes(before.page.plots))
+  } else {
+    after.day == before.day + 1 and after.spot == before.spot and after.page == before.page
+  }
+}
+
+// The worm is on the page or in its margin.
+pub spec fn Game.is_on_page(self) -> Bool {
+  0 <= @spot.row < @page.rows.size and -2 <= @spot.column < 60
+}
+
+// Whether this reason for refusing a word is true.
+spec fn Game.is_fair(self, refusal: Refusal, typed: Str) -> Bool {
+  match refusal {
+    :missing(miss) => search.is_true(miss, @page, typed)
+    :clogged => @body.is_clogged()
+    :no_bites => @bites_left == 0
+    :too_far(steps) => steps > @steps_left
+      and has_copy_within(@page, @spot, steps, typed)
+      and not has_copy_within(@page, @spot, steps - 1, typed)
+  }
 }

@@ -12,8 +12,8 @@ test "the worm eats the nearest copy of a word, and the first if they tie" {
   expect game.eat("cat") == Meal { at: 0, steps: 1, events: [], new_tastes: [] }
   expect game.eat("cat") == Meal { at: 2, steps: 2, events: [], new_tastes: [] }
   expect game.eat("cat") fails :no_bites
-  expect game.eat("dog") fails :already_eaten
-  expect game.eat("owl") fails :no_such_word
+  expect game.eat("dog") fails :missing(:already_eaten)
+  expect game.eat("owl") fails :missing(:no_such_word)
 
   _ = game.sleep()
   expect game.eat("cat")
@@ -24,7 +24,7 @@ test "case and the shape of an apostrophe don't matter in a name, but accents do
   var game = game_on("résumé resume Don’t cats")
   expect game.eat("RESUME").at == 1
   expect game.eat("don't").at == 2
-  expect game.eat(each("dont", "cat", "resumé")) fails :no_such_word
+  expect game.eat(each("dont", "cat", "resumé")) fails :missing(:no_such_word)
   expect game.eat("RÉSUMÉ").at == 0
 }
 
@@ -175,7 +175,7 @@ test "every letter is accounted for" (foods: List<Food>, orders: List<Order>, se
 
 test "a far word takes more than a day to reach" {
   var game = game_on("a\n".repeat(5) + "1234567890 1234567890 far")
-  goal = game.page.plots[game.find("far")].word.spot
+  goal = game.page.plots[search.find(game.page, game.spot, "far")].word.spot
   expect game.tunnel(goal) == 7
   expect game.spot == Spot { row: 5, column: 10 }
   expect game.tunnel(goal) == 0

@@ -11,6 +11,7 @@ import ./main
 import ./page { Page }
 import ./play { Reply }
 import ./saved { Worm }
+import ./search
 import ./words { Word }
 
 pub fn word_of(spelling: Str) -> Word { Word(spelling, Spot { row: 0, column: 0 }, newest) }
@@ -58,7 +59,7 @@ pub fn graze_to_the_end(edit state: Game, max_days: Int, obey: fn(edit Game, Str
   always_quotes = each(true, false)
   for _ in 0..max_days {
     for _ in 0..3 {
-      at = game.nearest_where(state.page, state.spot, _ => true) else break
+      at = search.nearest_where(state.page, state.spot, _ => true) else break
       word = state.page.plots[at].shown()
       is_quoted = always_quotes or Direction.from_name(word.lower_ascii()) is not none
       _ = obey(edit state, if is_quoted { "go \"{word}\"" } else { "go {word}" })

@@ -8,7 +8,7 @@ import ./page { Page, Plot }
 import ./words
 
 // Returns the uneaten words that make up a copy of the typed word, in reading order. The list is
-// empty if `Game.find` should answer.
+// empty if `search.find` should answer.
 pub fn find(state: Game, typed: Str) -> List<Size> {
   if state.page.edition is not :first { return [] }
   name = words.name_of(typed, :first)

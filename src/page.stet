@@ -40,50 +40,6 @@ pub type Page {
   // Each is on the row that its spot gives, after pieces as wide as its spot's column.
   claim every row, pieces in @rows { is_placed(pieces, row, @plots) }
 
-spec fn words_among(pieces: [Piece]) -> [Int] {
-  pieces.flat_map(piece => if piece is :word(at) { [Int(at)] } else { [] })
-}
-
-spec fn is_placed(pieces: [Piece], row: Int, plots: [Plot]) -> Bool {
-  every i, piece in pieces {
-    if piece is :word(at) {
-      at < plots.size
-        and plots[at].word.spot.row == row
-        and plots[at].word.spot.column == pieces[..i].sum(earlier => columns_of(earlier, plots))
-    }
-  }
-}
-
-spec fn columns_of(piece: Piece, plots: [Plot]) -> Int {
-  match piece {
-    :gap(text) => unicode.display_width(text)
-    :word(at) => if at < plots.size { unicode.display_width(plots[at].word.spelling) } else { 0 }
-  }
-}
-
-// What a row should look like: its gaps and words as they were, with a hole for each eaten word.
-pub spec fn Page.picture(self, row: Int) -> [u8] {
-  if 0 <= row < @rows.size { @rows[row].flat_map(piece => picture_of(piece, @plots)) } else { [] }
-}
-
-spec fn picture_of(piece: Piece, plots: [Plot]) -> [u8] {
-  match piece {
-    :gap(text) => text.bytes
-    :word(at) if at >= plots.size => []
-    :word(at) if plots[at].is_eaten => "░".bytes.repeat(columns_of(piece, plots))
-    :word(at) => plots[at].word.spelling.bytes
-  }
-}
-
-pub spec fn only_loses_words(before: Page, after: Page) -> Bool {
-  after.rows == before.rows
-    and after.edition == before.edition
-    and after.plots.size == before.plots.size
-    and every at, plot in before.plots {
-      after.plots[at].word == plot.word and (after.plots[at].is_eaten or not plot.is_eaten)
-    }
-}
-
 pub fn Page.new(text: Str, edition: Edition) -> Page {
   claim result.edition == edition
   claim every plot in result.plots { not plot.is_eaten }
@@ -137,15 +93,6 @@ pub fn Page.new(text: Str, edition: Edition) -> Page {
   Page { plots, rows, edition }
 }
 
-spec fn stands_for(pieces: [Piece], tokens: [Token], plots: [Plot]) -> Bool {
-  pieces.size == tokens.size and every i, token in tokens {
-    match pieces[i] {
-      :gap(text) => not token.is_word and text == token.text
-      :word(at) => token.is_word and at < plots.size and plots[at].word.spelling == token.text
-    }
-  }
-}
-
 pub fn Page.eat(edit self, at: Size) {
   // No word is eaten twice.
   proved require at < @plots.size and not @plots[at].is_eaten
@@ -156,6 +103,12 @@ pub fn Page.eat(edit self, at: Size) {
 
 pub fn Page.words_left(self) -> Int { @plots.count(plot => not plot.is_eaten) }
 
+pub fn Page.has_left(self, letter: Char) -> Bool {
+  claim result == is_left(@plots, letter)
+
+  @plots.any(plot => not plot.is_eaten and plot.word.letters.has(letter))
+}
+
 pub fn Page.row_text(self, row: Int) -> Text {
   claim result == @picture(row)
 
@@ -165,4 +118,73 @@ pub fn Page.row_text(self, row: Int) -> Text {
   })
 
   parts.join("")
+}
+
+// The terms that claims use.
+
+pub spec fn is_bare(plots: [Plot]) -> Bool {
+  every plot in plots { plot.is_eaten }
+}
+
+pub spec fn holes(plots: [Plot]) -> Int { plots.count(plot => plot.is_eaten) }
+
+pub spec fn times_eaten(plots: [Plot], letter: Char) -> Int {
+  plots.sum(plot => if plot.is_eaten { plot.word.times_spelled(letter) } else { 0 })
+}
+
+pub spec fn is_left(plots: [Plot], letter: Char) -> Bool {
+  any plot in plots { not plot.is_eaten and plot.word.times_spelled(letter) > 0 }
+}
+
+pub spec fn only_loses_words(before: Page, after: Page) -> Bool {
+  after.rows == before.rows
+    and after.edition == before.edition
+    and after.plots.size == before.plots.size
+    and every at, plot in before.plots {
+      after.plots[at].word == plot.word and (after.plots[at].is_eaten or not plot.is_eaten)
+    }
+}
+
+// What a row should look like: its gaps and words as they were, with a hole for each eaten word.
+pub spec fn Page.picture(self, row: Int) -> [u8] {
+  if 0 <= row < @rows.size { @rows[row].flat_map(piece => picture_of(piece, @plots)) } else { [] }
+}
+
+spec fn picture_of(piece: Piece, plots: [Plot]) -> [u8] {
+  match piece {
+    :gap(text) => text.bytes
+    :word(at) if at >= plots.size => []
+    :word(at) if plots[at].is_eaten => "░".bytes.repeat(columns_of(piece, plots))
+    :word(at) => plots[at].word.spelling.bytes
+  }
+}
+
+spec fn words_among(pieces: [Piece]) -> [Int] {
+  pieces.flat_map(piece => if piece is :word(at) { [Int(at)] } else { [] })
+}
+
+spec fn is_placed(pieces: [Piece], row: Int, plots: [Plot]) -> Bool {
+  every i, piece in pieces {
+    if piece is :word(at) {
+      at < plots.size
+        and plots[at].word.spot.row == row
+        and plots[at].word.spot.column == pieces[..i].sum(earlier => columns_of(earlier, plots))
+    }
+  }
+}
+
+spec fn columns_of(piece: Piece, plots: [Plot]) -> Int {
+  match piece {
+    :gap(text) => unicode.display_width(text)
+    :word(at) => if at < plots.size { unicode.display_width(plots[at].word.spelling) } else { 0 }
+  }
+}
+
+spec fn stands_for(pieces: [Piece], tokens: [Token], plots: [Plot]) -> Bool {
+  pieces.size == tokens.size and every i, token in tokens {
+    match pieces[i] {
+      :gap(text) => not token.is_word and text == token.text
+      :word(at) => token.is_word and at < plots.size and plots[at].word.spelling == token.text
+    }
+  }
 }

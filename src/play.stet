@@ -4,6 +4,7 @@ import ./game { Game, Meal, Night, Refusal }
 import ./geometry { Spot }
 import ./old_pages
 import ./page
+import ./search
 import ./tastes
 import ./view
 
@@ -139,12 +140,18 @@ fn eat(edit state: Game, word: Str, edit lines: List<Text>) {
 
 fn excuse(state: Game, word: Str, refusal: Refusal) -> Text {
   match refusal {
-    :no_such_word => "There's no \"{word}\" on this page."
-    :already_eaten => "There's only a hole where \"{word}\" used to be."
+    :missing(miss) => tell_miss(word, miss)
     :clogged => "The worm is too clogged to face \"{word}\". Let it sleep."
     :no_bites => "The worm has had its fill today. Let it sleep."
     :too_far(steps) =>
       "\"{word}\" is {steps_text(steps)} away, and the worm has {state.steps_left} left today."
+  }
+}
+
+fn tell_miss(word: Str, miss: search.Miss) -> Text {
+  match miss {
+    :no_such_word => "There's no \"{word}\" on this page."
+    :already_eaten => "There's only a hole where \"{word}\" used to be."
   }
 }
 
@@ -166,8 +173,9 @@ fn tell_meal(state: Game, meal: Meal) -> List<Text> {
 }
 
 fn go_to(edit state: Game, word: Str) -> List<Text> {
-  at = (old_pages.find(state, word).first() else state.find(word)) catch refusal {
-    return [excuse(state, word, refusal)]
+  at = (old_pages.find(state, word).first()
+      else search.find(state.page, state.spot, word)) catch miss {
+    return [tell_miss(word, miss)]
   }
 
   if state.steps_to(at) == 0 { return ["The worm is already there."] }

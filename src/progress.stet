@@ -77,7 +77,7 @@ fn could_live_on(worm: Body, home: Page) -> Bool {
 
   if not worm.is_made_from(letters_eaten(home)) { return false }
   if worm.craving.is_empty() { return home.words_left() == 0 and worm.segments.size > 0 }
-  worm.craving.all(letter => worm.stomach.has(letter) or has_left(home, letter))
+  worm.craving.all(letter => worm.stomach.has(letter) or home.has_left(letter))
 }
 
 fn letters_eaten(home: Page) -> List<Char> {

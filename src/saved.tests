@@ -2,6 +2,7 @@ import random
 import ./editions { Edition }
 import ./helpers { fed_worm, worm_on }
 import ./play
+import ./search
 import ./story
 
 test "a file that's cut short, added to or changed in any byte is refused" {
@@ -30,7 +31,7 @@ test "a checksum alone doesn't make a saved game" (payload: List<u8>) {
 type Order = eat | go | sleep | up | down | left | right | sniff | worm | page | spit
 
 fn Order.typed(self, state: Game) -> Text {
-  if self is :eat | :go and game.nearest_where(state.page, state.spot, _ => true) is some(at) {
+  if self is :eat | :go and search.nearest_where(state.page, state.spot, _ => true) is some(at) {
     return "{@name} \"{state.page.plots[at].word.spelling}\""
   }
 

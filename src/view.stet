@@ -4,6 +4,7 @@ import ./body { Body }
 import ./breaks
 import ./game { Game }
 import ./layout { page_width }
+import ./search
 import ./tastes { Flavor, Taste, Tastes }
 import ./treats
 import ./words { Word }
@@ -125,8 +126,10 @@ fn status(state: Game) -> List<Text> {
   ]
 }
 
+fn in_reach(state: Game) -> List<Size> { search.in_reach(state.page, state.spot, state.steps_left) }
+
 fn treats_in_reach(state: Game) -> Text {
-  found = state.in_reach().filter(at => treats.is_treat(state.page.plots[at].word.name))
+  found = in_reach(state).filter(at => treats.is_treat(state.page.plots[at].word.name))
   if found.is_empty() { "none in reach" } else { menu(state, found) }
 }
 
@@ -142,9 +145,9 @@ pub fn scents(state: Game) -> List<Text> {
 }
 
 fn scent(state: Game, is_wanted: fn(Word) -> Bool) -> Text {
-  found = state.in_reach().filter(at => is_wanted(state.page.plots[at].word))
+  found = in_reach(state).filter(at => is_wanted(state.page.plots[at].word))
   if not found.is_empty() { return menu(state, found) }
-  nearest = game.nearest_where(state.page, state.spot, is_wanted) else return "nothing"
+  nearest = search.nearest_where(state.page, state.spot, is_wanted) else return "nothing"
   "{menu(state, [nearest])}, out of reach today"
 }
 
