@@ -32,7 +32,8 @@ pub type Page {
   // An eaten word never returns, and nothing else about the text ever changes.
   claim every method { only_loses_words(old self, self) }
 
-  claim every plot in @plots { plot.word.edition == @edition }
+  // Each word has the letters and the name that the page's edition reads in its spelling.
+  claim every plot in @plots { plot.word.is_read_by(@edition) }
 
   // The rows have every word once, in reading order.
   claim @rows.flat_map(pieces => words_among(pieces)) == range_list(0, @plots.size)
@@ -129,11 +130,11 @@ pub spec fn is_bare(plots: [Plot]) -> Bool {
 pub spec fn holes(plots: [Plot]) -> Int { plots.count(plot => plot.is_eaten) }
 
 pub spec fn times_eaten(plots: [Plot], letter: Char) -> Int {
-  plots.sum(plot => if plot.is_eaten { plot.word.times_spelled(letter) } else { 0 })
+  plots.sum(plot => if plot.is_eaten { plot.word.letters.count_of(letter) } else { 0 })
 }
 
 pub spec fn is_left(plots: [Plot], letter: Char) -> Bool {
-  any plot in plots { not plot.is_eaten and plot.word.times_spelled(letter) > 0 }
+  any plot in plots { not plot.is_eaten and plot.word.letters.count_of(letter) > 0 }
 }
 
 pub spec fn only_loses_words(before: Page, after: Page) -> Bool {

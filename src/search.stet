@@ -1,4 +1,5 @@
 // Looks for words and letters on a page, from where the worm is.
+import ./editions { Edition }
 import ./geometry { Spot, distance, steps_between }
 import ./page { Page, Plot, is_bare, is_left }
 import ./words { Word }
@@ -105,34 +106,34 @@ spec fn comes_first(plots: [Plot], spot: Spot, at: Int, other: Int) -> Bool {
   lead > 0 or (lead == 0 and at <= other)
 }
 
-spec fn is_copy(plot: Plot, typed: Str) -> Bool {
-  words.plain_form(words.reading(plot.word.spelling, plot.word.edition))
-    == words.plain_form(words.reading(typed, plot.word.edition))
+spec fn is_copy(plot: Plot, typed: Str, edition: Edition) -> Bool {
+  words.plain_form(words.reading(plot.word.spelling, edition))
+    == words.plain_form(words.reading(typed, edition))
 }
 
-spec fn is_uneaten_copy(plot: Plot, typed: Str) -> Bool {
-  not plot.is_eaten and is_copy(plot, typed)
+spec fn is_uneaten_copy(plot: Plot, typed: Str, edition: Edition) -> Bool {
+  not plot.is_eaten and is_copy(plot, typed, edition)
 }
 
 pub spec fn is_nearest_copy(home: Page, spot: Spot, at: Int, typed: Str) -> Bool {
   0 <= at < home.plots.size
-    and is_uneaten_copy(home.plots[at], typed)
+    and is_uneaten_copy(home.plots[at], typed, home.edition)
     and every other, plot in home.plots {
-      if is_uneaten_copy(plot, typed) { comes_first(home.plots, spot, at, other) }
+      if is_uneaten_copy(plot, typed, home.edition) { comes_first(home.plots, spot, at, other) }
     }
 }
 
 pub spec fn has_copy_within(home: Page, spot: Spot, steps: Int, typed: Str) -> Bool {
   any plot in home.plots {
-    is_uneaten_copy(plot, typed) and distance(spot, plot.word.spot) <= steps
+    is_uneaten_copy(plot, typed, home.edition) and distance(spot, plot.word.spot) <= steps
   }
 }
 
 pub spec fn is_true(miss: Miss, home: Page, typed: Str) -> Bool {
   match miss {
-    :no_such_word => every plot in home.plots { not is_copy(plot, typed) }
-    :already_eaten => (any plot in home.plots { is_copy(plot, typed) })
-      and every plot in home.plots { not is_uneaten_copy(plot, typed) }
+    :no_such_word => every plot in home.plots { not is_copy(plot, typed, home.edition) }
+    :already_eaten => (any plot in home.plots { is_copy(plot, typed, home.edition) })
+      and every plot in home.plots { not is_uneaten_copy(plot, typed, home.edition) }
   }
 }
 

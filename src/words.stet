@@ -75,17 +75,12 @@ pub type Word {
   pub readonly name: Text,  // What's compared when the player names a word.
   pub readonly letters: List<Char>,
   pub readonly spot: Spot,  // Where the word begins.
-  pub readonly edition: Edition,
 }
-  // A word feeds the worm the letters that it's spelled with, and no others.
-  claim @letters == letters_of(reading(@spelling, @edition))
-  claim every letter: Char { @letters.count_of(letter) == @times_spelled(letter) }
-
   claim @letters.size > 0
-  claim @name == plain_form(reading(@spelling, @edition))
 
 pub fn Word.new(spelling: Str, spot: Spot, edition: Edition) -> Word {
   proved require has_letter(spelling)
+  claim result.spelling == spelling and result.spot == spot and result.is_read_by(edition)
 
   as_read = reading(spelling, edition)
   letters = letters_of(as_read)
@@ -93,7 +88,7 @@ pub fn Word.new(spelling: Str, spot: Spot, edition: Edition) -> Word {
     panic("a letter is still one when its marks are joined to it")
   }
 
-  Word { spelling, name: plain_name(as_read), letters, spot, edition }
+  Word { spelling, name: plain_name(as_read), letters, spot }
 }
 
 // Joins and orders a word's marks as if it were in small letters, with nothing invisible between
@@ -158,6 +153,14 @@ pub fn small_letter(letter: Char) -> Char {
 
 pub spec fn has_letter(text: Str) -> Bool { text.chars.remaining().any(c => unicode.is_letter(c)) }
 
+// A word feeds the worm the letters that it's spelled with, and no others, and is named by them.
+pub spec fn Word.is_read_by(self, edition: Edition) -> Bool {
+  as_read = reading(@spelling, edition)
+  @letters == letters_of(as_read)
+    and (every letter: Char { @letters.count_of(letter) == times_spelled(as_read, letter) })
+    and @name == plain_form(as_read)
+}
+
 // Two readings name the same word if they differ only in case, in the shape of an apostrophe, or
 // in characters that can't be seen.
 pub spec fn plain_form(spelling: Str) -> [u8] {
@@ -174,11 +177,9 @@ pub spec fn plain_form(spelling: Str) -> [u8] {
   })
 }
 
-// How often a word has this letter, in either case.
-pub spec fn Word.times_spelled(self, letter: Char) -> Int {
-  reading(@spelling, @edition).chars
-    .remaining()
-    .count(c => unicode.is_letter(c) and caseless(c) == letter)
+// How often a reading has this letter, in either case.
+spec fn times_spelled(as_read: Str, letter: Char) -> Int {
+  as_read.chars.remaining().count(c => unicode.is_letter(c) and caseless(c) == letter)
 }
 
 spec fn caseless(letter: Char) -> Char {
