@@ -7,6 +7,7 @@ import ./editions { Edition }
 import ./geometry { Direction, Spot, distance, margin, steps_between, stride }
 import ./layout
 import ./mood { Cheer, Event, Mood }
+import ./old_pages
 import ./page { Page, Plot, holes, is_bare, is_left, times_eaten }
 import ./search { has_copy_within, is_nearest_copy, is_scented }
 import ./tastes { Flavor, Taste, Tastes }
@@ -109,45 +110,57 @@ pub fn Game.tunnel(edit self, goal: Spot) -> Int {
   steps
 }
 
-// Tunnels to the nearest copy of the typed word, and eats it.
-pub fn Game.eat(edit self, typed: Str) -> Meal {
-  claim if fails { identical(self, old self) }
+// Tunnels to the typed word and eats it, adding to `meals`. That's one meal, unless a first-edition
+// page has the word in parts. Then each is a meal, and a later one may be refused.
+pub fn Game.eat(edit self, typed: Str, edit meals: List<Meal>) {
   claim @day == old @day
-  claim if succeeds { not @is_moth() }
-
-  // A worm with room and a bite left eats any word that it can reach. Otherwise it says why not.
-  claim succeeds
-    == (not (old @body).is_clogged()
-      and old @bites_left > 0
-      and has_copy_within(old @page, old @spot, old @steps_left, typed))
-  claim if fails refusal { (old self).is_fair(refusal, typed) }
-
-  // It eats the word that was named, and the nearest copy of that.
-  claim if succeeds { is_nearest_copy(old @page, old @spot, result.at, typed) }
-  claim if succeeds { result.steps == distance(old @spot, @spot) }
   claim @body.segments == old @body.segments and @body.craving == old @body.craving
 
-  // A meal takes one bite, and the steps that lead to it.
-  claim if succeeds { @bites_left == old @bites_left - 1 }
-  claim if succeeds { @steps_left == old @steps_left - distance(old @spot, @spot) }
+  // The rest is about a word that the page's own names are enough to find, as on any new page.
+  spec is_by_name = old_pages.stand_in(old @page, old @spot, typed) is none
+  claim if is_by_name and fails { identical(self, old self) and meals == old meals }
 
-  // Just one word goes. The worm is where it stood, and has its letters.
-  claim if succeeds {
-    spec plot = (old @page.plots)[result.at]
-    not plot.is_eaten
-      and @page.plots == (old @page.plots).with_item_at(result.at, Plot { ..plot, is_eaten: true })
-      and @spot == plot.word.spot
-      and @body.stomach == old @body.stomach + plot.word.letters
+  // A worm with room and a bite left eats any word that it can reach. Otherwise it says why not.
+  claim if is_by_name {
+    succeeds
+      == (not (old @body).is_clogged()
+        and old @bites_left > 0
+        and has_copy_within(old @page, old @spot, old @steps_left, typed))
   }
 
-  @eat_at(search.find(@page, @spot, typed) catch miss { fail Refusal.missing(miss) })
+  claim if is_by_name and fails refusal { (old self).is_fair(refusal, typed) }
+
+  // It eats the word that was named, and the nearest copy of that.
+  claim if is_by_name and succeeds {
+    meals is [.., meal]
+      and meals == old meals + [meal]
+      and is_nearest_copy(old @page, old @spot, meal.at, typed)
+      and is_one_meal(old self, self, meal)
+      and not @is_moth()
+  }
+
+  parts = search.find(@page, @spot, typed) catch miss { fail Refusal.missing(miss) }
+  for done, at in parts {
+    // A word that's found by name has just one part.
+    invariant if done == 0 { identical(self, old self) and meals == old meals }
+    invariant if done == 1 {
+      meals is [.., meal]
+        and meals == old meals + [meal]
+        and meal.at == parts[0]
+        and is_one_meal(old self, self, meal)
+    }
+
+    meals.push(@eat_at(at))
+  }
 }
 
 // Tunnels to the word at this position in the page's plots, and eats it.
-pub fn Game.eat_at(edit self, at: Size) -> Meal {
+fn Game.eat_at(edit self, at: Size) -> Meal {
   require at < @page.plots.size and not @page.plots[at].is_eaten
   claim if fails { identical(self, old self) }
   claim @day == old @day
+  claim if succeeds { result.at == at and is_one_meal(old self, self, result) }
+  claim if succeeds { not @is_moth() }
 
   steps = @steps_to(at)
   if @body.is_clogged() { fail Refusal.clogged }
@@ -297,6 +310,20 @@ pub spec fn keeps_to_budget(before: Game, after: Game) -> Bool {
 // The worm is on the page or in its margin.
 pub spec fn Game.is_on_page(self) -> Bool {
   0 <= @spot.row < @page.rows.size and -2 <= @spot.column < 60
+}
+
+// A meal takes room, one bite, and the steps that lead to it. Just one word goes, and the worm is
+// where that stood, and has its letters.
+spec fn is_one_meal(before: Game, after: Game, meal: Meal) -> Bool {
+  plot = before.page.plots.get(meal.at) else return false
+  not before.body.is_clogged()
+    and meal.steps == distance(before.spot, after.spot)
+    and after.bites_left == before.bites_left - 1
+    and after.steps_left == before.steps_left - distance(before.spot, after.spot)
+    and not plot.is_eaten
+    and after.page.plots == before.page.plots.with_item_at(meal.at, Plot { ..plot, is_eaten: true })
+    and after.spot == plot.word.spot
+    and after.body.stomach == before.body.stomach + plot.word.letters
 }
 
 // Whether this reason for refusing a word is true.

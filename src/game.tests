@@ -1,4 +1,4 @@
-import ./helpers { game_if_any, game_on }
+import ./helpers { eat, game_if_any, game_on }
 
 test "a worm hatches in the margin, but not on a page without words" {
   expect game_on("123\nabc").spot == Spot { row: 1, column: margin }
@@ -8,31 +8,31 @@ test "a worm hatches in the margin, but not on a page without words" {
 
 test "the worm eats the nearest copy of a word, and the first if they tie" {
   var game = game_on("cat\ndog\ncat\nCAT")
-  expect game.eat("Dog") == Meal { at: 1, steps: 2, events: [], new_tastes: [] }
-  expect game.eat("cat") == Meal { at: 0, steps: 1, events: [], new_tastes: [] }
-  expect game.eat("cat") == Meal { at: 2, steps: 2, events: [], new_tastes: [] }
-  expect game.eat("cat") fails :no_bites
-  expect game.eat("dog") fails :missing(:already_eaten)
-  expect game.eat("owl") fails :missing(:no_such_word)
+  expect eat(edit game, "Dog") == Meal { at: 1, steps: 2, events: [], new_tastes: [] }
+  expect eat(edit game, "cat") == Meal { at: 0, steps: 1, events: [], new_tastes: [] }
+  expect eat(edit game, "cat") == Meal { at: 2, steps: 2, events: [], new_tastes: [] }
+  expect eat(edit game, "cat") fails :no_bites
+  expect eat(edit game, "dog") fails :missing(:already_eaten)
+  expect eat(edit game, "owl") fails :missing(:no_such_word)
 
   _ = game.sleep()
-  expect game.eat("cat")
+  expect eat(edit game, "cat")
     == Meal { at: 3, steps: 1, events: [], new_tastes: [(:word("cat"), :loves)] }
 }
 
 test "case and the shape of an apostrophe don't matter in a name, but accents do" {
   var game = game_on("résumé resume Don’t cats")
-  expect game.eat("RESUME").at == 1
-  expect game.eat("don't").at == 2
-  expect game.eat(each("dont", "cat", "resumé")) fails :missing(:no_such_word)
-  expect game.eat("RÉSUMÉ").at == 0
+  expect eat(edit game, "RESUME").at == 1
+  expect eat(edit game, "don't").at == 2
+  expect eat(edit game, each("dont", "cat", "resumé")) fails :missing(:no_such_word)
+  expect eat(edit game, "RÉSUMÉ").at == 0
 }
 
 test "a word can be eaten with the day's last step, and no further off" {
   var game = game_on("a\n".repeat(6) + "near\nfar")
-  expect game.eat("far") fails :too_far(8)
-  expect game.eat("near").steps == 7
-  expect game.eat("far") fails :too_far(1)
+  expect eat(edit game, "far") fails :too_far(8)
+  expect eat(edit game, "near").steps == 7
+  expect eat(edit game, "far") fails :too_far(1)
 }
 
 test "a segment grows overnight, and the next craving follows" {
@@ -42,7 +42,7 @@ test "a segment grows overnight, and the next craving follows" {
   expect game.sleep().new_segment is none
   expect game.body.craving == craving
 
-  _ = game.eat("cat")
+  _ = eat(edit game, "cat")
   expect game.sleep().new_segment == craving
   expect game.body.craving.sorted() == "dgo".char_list()
 }
@@ -59,7 +59,7 @@ test "a craving reaches 4 steps beyond the nearest word, and no further" (seed: 
 
 test "a later craving's range is measured from the worm, and holes don't count" (seed: u8) {
   var game = game_on("a\n1\n1\na\n1\n1\nb\n1\n1\n1\nc\nd", seed)
-  for _ in 0..2 { _ = game.eat("a") }
+  for _ in 0..2 { _ = eat(edit game, "a") }
 
   // The spare a is in the stomach. From row 3, b is 3 steps away, c is 7 and d is 8.
   expect game.sleep().new_segment == ['a']
@@ -68,14 +68,14 @@ test "a later craving's range is measured from the worm, and holes don't count" 
 
 test "a word 5 steps beyond the nearest isn't craved after a night either" (seed: u8) {
   var game = game_on("a\n1\n1\n1\n1\nb\n1\n1\n1\nc\nd", seed)
-  _ = game.eat("a")
+  _ = eat(edit game, "a")
   _ = game.sleep()
   expect game.craves() == "bc"
 }
 
 test "a craving comes only from the stomach once the page is bare" {
   var game = game_on("ooo")
-  _ = game.eat("ooo")
+  _ = eat(edit game, "ooo")
   _ = game.sleep()
   expect game.craves() == "o"
   _ = game.sleep()
@@ -84,18 +84,18 @@ test "a craving comes only from the stomach once the page is bare" {
 
 test "a clogged worm won't eat, and a day's fast clears it" {
   var game = game_on("z".repeat(500) + "\nz")
-  _ = game.eat("z".repeat(500))
-  expect game.eat("z") fails :clogged
+  _ = eat(edit game, "z".repeat(500))
+  expect eat(edit game, "z") fails :clogged
   expect game.sleep().castings.size == 6
-  expect game.eat("z") fails :clogged
+  expect eat(edit game, "z") fails :clogged
   _ = game.sleep()
   expect game.body.unused_count() == 0
-  expect game.eat("z").at == 1
+  expect eat(edit game, "z").at == 1
 }
 
 test "spitting takes every copy of one letter, for a step and no bite" {
   var game = game_on("banana ban")
-  _ = game.eat("banana")
+  _ = eat(edit game, "banana")
   game.spit('a')
   expect game.body.stomach == "bnn".char_list()
   expect game.steps_left == 5 and game.bites_left == 2
@@ -105,20 +105,20 @@ test "spitting takes every copy of one letter, for a step and no bite" {
 test "a clog ends as soon as spitting leaves 14 unused letters" {
   word = "xxyy" + "z".repeat(15)
   var game = game_on("{word}\nxy")
-  _ = game.eat(word)
+  _ = eat(edit game, word)
   game.spit('x')
   expect game.body.unused_count() == 15 and game.mood() == :queasy
-  expect game.eat("xy") fails :clogged
+  expect eat(edit game, "xy") fails :clogged
 
   // The cheer that the clog took doesn't come back.
   game.spit('y')
   expect game.body.unused_count() == 14 and game.mood() == :glum
-  expect game.eat("xy").at == 1
+  expect eat(edit game, "xy").at == 1
 }
 
 test "a craved letter can be spat out only while the page has more of it, however far off" {
   var game = game_on("cat" + "\n1".repeat(30) + "\nA")
-  _ = game.eat("cat")
+  _ = eat(edit game, "cat")
   expect game.craves() == "act"
   expect game.spit('t') fails :irreplaceable
   expect game.steps_left == 6
@@ -128,7 +128,7 @@ test "a craved letter can be spat out only while the page has more of it, howeve
 
 test "a worm on a bare page can spit out all but what it needs to become a moth" {
   var game = game_on("worms")
-  _ = game.eat("worms")
+  _ = eat(edit game, "worms")
   for letter in "worms".chars {
     game.spit(letter) catch :irreplaceable {}
   }
@@ -157,7 +157,7 @@ test "every letter is accounted for" (foods: List<Food>, orders: List<Order>, se
     match order {
       :sleep => castings.append(game.sleep().castings)
       :eat(food) => {
-        _ = game.eat(food.text) catch _ { continue }
+        _ = eat(edit game, food.text) catch _ { continue }
         eaten.add(left.remove(left.find(food.text) else panic("it ate a word that wasn't there")))
       }
     }
@@ -175,14 +175,14 @@ test "every letter is accounted for" (foods: List<Food>, orders: List<Order>, se
 
 test "a far word takes more than a day to reach" {
   var game = game_on("a\n".repeat(5) + "1234567890 1234567890 far")
-  goal = game.page.plots[search.find(game.page, game.spot, "far")].word.spot
+  goal = game.page.plots[search.find(game.page, game.spot, "far")[0]].word.spot
   expect game.tunnel(goal) == 7
   expect game.spot == Spot { row: 5, column: 10 }
   expect game.tunnel(goal) == 0
 
   _ = game.sleep()
   expect game.tunnel(goal) == 2
-  expect game.eat("far").steps == 0
+  expect eat(edit game, "far").steps == 0
 }
 
 test "the worm stays on the page" (moves: List<(Direction, Size, Bool)>) {
@@ -197,9 +197,9 @@ test "the worm stays on the page" (moves: List<(Direction, Size, Bool)>) {
 test "a treat cheers the worm, and it wakes with more steps" {
   var game = game_on("Red big sun")
   expect game.mood() == :content
-  expect game.eat("red").events == [:treat]
+  expect eat(edit game, "red").events == [:treat]
   expect game.mood() == :happy
-  _ = game.eat("big")
+  _ = eat(edit game, "big")
   expect game.mood() == :blissful
   _ = game.sleep()
   expect game.mood() == :happy and game.steps_left == 8
@@ -208,8 +208,8 @@ test "a treat cheers the worm, and it wakes with more steps" {
 test "a new segment's cheer decides the morning's mood" {
   // Both worms eat one treat. Only the first has then had all that it craves.
   var grown = game_on("odd"), waiting = game_on("odd x")
-  _ = grown.eat("odd")
-  _ = waiting.eat("odd")
+  _ = eat(edit grown, "odd")
+  _ = eat(edit waiting, "odd")
   expect grown.cheer == 7 and waiting.cheer == 7
 
   expect grown.sleep().new_segment is not none
@@ -221,7 +221,7 @@ test "a new segment's cheer decides the morning's mood" {
 
 test "a new segment softens a day's fast" {
   var game = game_on("oo")
-  _ = game.eat("oo")
+  _ = eat(edit game, "oo")
   _ = game.sleep()
   expect game.cheer == 6
 
@@ -238,32 +238,32 @@ test "a neglected worm grows miserable, but can still get about" {
 
 test "a clogged worm is queasy, and wakes up slow" {
   var game = game_on("z".repeat(30) + " z")
-  expect game.eat("z".repeat(30)).events == [:clog]
+  expect eat(edit game, "z".repeat(30)).events == [:clog]
   _ = game.sleep()
   expect game.mood() == :queasy and game.steps_left == 4
 }
 
 test "a word that's eaten in comfort becomes a favorite" {
   var game = game_on("ox ox ox ox")
-  for _ in 0..2 { expect game.eat("ox").new_tastes.is_empty() }
-  expect game.eat("ox").new_tastes == [(:word("ox"), :loves)]
+  for _ in 0..2 { expect eat(edit game, "ox").new_tastes.is_empty() }
+  expect eat(edit game, "ox").new_tastes == [(:word("ox"), :loves)]
   _ = game.sleep()
-  expect game.eat("ox").events == [:loved]
+  expect eat(edit game, "ox").events == [:loved]
 }
 
 test "a word that clogs the worm as it becomes familiar is loathed for life" {
   var game = game_on("banana banana banana banana")
-  for _ in 0..2 { _ = game.eat("banana") }
-  expect game.eat("banana").new_tastes == [(:word("banana"), :loathes)]
+  for _ in 0..2 { _ = eat(edit game, "banana") }
+  expect eat(edit game, "banana").new_tastes == [(:word("banana"), :loathes)]
   for _ in 0..30 { _ = game.sleep() }
-  expect game.eat("banana").events == [:loathed]
+  expect eat(edit game, "banana").events == [:loathed]
 }
 
 test "a miserable worm recovers once it's fed" {
   var game = game_on("ox ax")
   for _ in 0..9 { _ = game.sleep() }
   for word in ["ox", "ax"] {
-    _ = game.eat(word)
+    _ = eat(edit game, word)
     _ = game.sleep()
   }
 

@@ -4,7 +4,7 @@ import random
 import server/scenarios
 import ./commands { Command }
 import ./editions { Edition, newest }
-import ./game { Game }
+import ./game { Game, Meal }
 import ./geometry { Direction, Spot }
 import ./layout
 import ./main
@@ -45,6 +45,14 @@ pub fn fed_worm(edition: Edition = newest) -> Worm {
   }
 
   worm
+}
+
+// Eats a word that takes just one meal, and returns that.
+pub fn eat(edit state: Game, typed: Str) -> Meal {
+  var meals = List<Meal>()
+  state.eat(typed, edit meals)
+  [meal] = meals else panic("the word is one meal")
+  meal
 }
 
 pub fn replies(edit state: Game, line: Str) -> List<Text> { play.answer(edit state, line).lines }

@@ -3,25 +3,27 @@
 import unicode
 import ./cleaning
 import ./editions
-import ./game { Game }
+import ./geometry { Spot, steps_between }
 import ./page { Page, Plot }
 import ./words
 
-// Returns the uneaten words that make up a copy of the typed word, in reading order. The list is
-// empty if `search.find` should answer.
-pub fn find(state: Game, typed: Str) -> List<Size> {
-  if state.page.edition is not :first { return [] }
+// Returns the uneaten words, in reading order, that make up a copy of the typed word by today's
+// rules. Returns none if there are no such words, or the page's own names are enough to go by.
+pub fn stand_in(home: Page, spot: Spot, typed: Str) -> List<Size>? {
+  claim if home.edition is not :first { result is none }
+
+  if home.edition is not :first { return none }
   name = words.name_of(typed, :first)
-  is_there = state.page.plots.any(plot => not plot.is_eaten and plot.word.name == name)
-  if is_there and not name.contains("'") { return [] }
+  is_there = home.plots.any(plot => not plot.is_eaten and plot.word.name == name)
+  if is_there and not name.contains("'") { return none }
 
   wanted = name_today(typed)
-  copies = runs(state.page).filter(run => name_today(spelling(state.page, run)) == wanted)
+  copies = runs(home).filter(run => name_today(spelling(home, run)) == wanted)
 
   // The worm may crave the very letters that were typed, so those come before a nearer copy.
-  exact = copies.filter(run => words.name_of(spelling(state.page, run), :first) == name)
+  exact = copies.filter(run => words.name_of(spelling(home, run), :first) == name)
   best = if exact.is_empty() { copies } else { exact }
-  best.min_by(run => state.steps_to(run[0])) else []
+  best.min_by(run => steps_between(spot, home.plots[run[0]].word.spot))
 }
 
 // The name that this spelling would have on a new page.

@@ -2,7 +2,6 @@
 import ./commands { Command, Name }
 import ./game { Game, Meal, Night, Refusal }
 import ./geometry { Spot }
-import ./old_pages
 import ./page
 import ./search
 import ./tastes
@@ -104,38 +103,18 @@ fn feed(edit state: Game, words: [Text]) -> List<Text> {
   claim tastes.lasts(old state.tastes, state.tastes)
   claim state.day == old state.day and game.keeps_to_budget(old state, state)
 
-  bites = state.bites_left
-  var lines = List<Text>()
+  var meals = List<Meal>(), excuses = List<Text>()
   for word in words {
-    eat(edit state, word, edit lines) catch refusal {
-      lines.push(excuse(state, word, refusal))
+    state.eat(word, edit meals) catch refusal {
+      excuses.push(excuse(state, word, refusal))
       break
     }
   }
 
-  has_eaten = state.bites_left < bites
-  if has_eaten and state.page.words_left() == 0 {
-    lines.push("That was the last word. Let it sleep.")
-  }
-
-  if has_eaten { lines + [""] + view.close_up(state) } else { lines }
-}
-
-fn eat(edit state: Game, word: Str, edit lines: List<Text>) {
-  claim page.only_loses_words(old state.page, state.page)
-  claim tastes.lasts(old state.tastes, state.tastes)
-  claim state.day == old state.day and game.keeps_to_budget(old state, state)
-
-  parts = old_pages.find(state, word)
-  if parts.is_empty() {
-    meal = state.eat(word)
-    lines.append(tell_meal(state, meal))
-  }
-
-  for at in parts {
-    meal = state.eat_at(at)
-    lines.append(tell_meal(state, meal))
-  }
+  if meals.is_empty() { return excuses }
+  var lines = meals.flat_map(meal => tell_meal(state, meal)) + excuses
+  if state.page.words_left() == 0 { lines.push("That was the last word. Let it sleep.") }
+  lines + [""] + view.close_up(state)
 }
 
 fn excuse(state: Game, word: Str, refusal: Refusal) -> Text {
@@ -173,10 +152,8 @@ fn tell_meal(state: Game, meal: Meal) -> List<Text> {
 }
 
 fn go_to(edit state: Game, word: Str) -> List<Text> {
-  at = (old_pages.find(state, word).first()
-      else search.find(state.page, state.spot, word)) catch miss {
-    return [tell_miss(word, miss)]
-  }
+  found = search.find(state.page, state.spot, word) catch miss { return [tell_miss(word, miss)] }
+  at = found[0]
 
   if state.steps_to(at) == 0 { return ["The worm is already there."] }
   tunnel(edit state, state.page.plots[at].word.spot)

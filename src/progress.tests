@@ -1,19 +1,19 @@
-import ./helpers { game_on }
+import ./helpers { eat, game_on }
 
 test "a game resumes with its holes, its half-formed tastes and its next craving" {
   text = "ox ox ox fox jumps quickly"
   var state = game_on(text)
-  for _ in 0..2 { _ = state.eat("ox") }
+  for _ in 0..2 { _ = eat(edit state, "ox") }
   var resumed = resume(text, state.progress()) else panic("the progress is from this text")
   expect resumed.page.row_text(0) == "░░ ░░ ox fox jumps quickly"
-  expect resumed.eat("ox").new_tastes == [(:word("ox"), :loves)]
+  expect eat(edit resumed, "ox").new_tastes == [(:word("ox"), :loves)]
   expect resumed.rng.next() == state.rng.next()
 }
 
 test "progress that no game could have made isn't resumed" {
   var state = game_on("ab ab cd")
-  _ = state.eat("ab")
-  _ = state.eat("ab")
+  _ = eat(edit state, "ab")
+  _ = eat(edit state, "ab")
   good = state.progress()
   expect resume("ab ab cd", good) is not none
   expect resume(each("", "ab ab", "ab ab cd ef", "ab ax cd", "ab ab xy"), good) is none

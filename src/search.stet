@@ -1,6 +1,7 @@
 // Looks for words and letters on a page, from where the worm is.
 import ./editions { Edition }
 import ./geometry { Spot, distance, steps_between }
+import ./old_pages
 import ./page { Page, Plot, is_bare, is_left }
 import ./words { Word }
 
@@ -9,8 +10,20 @@ const scent_range = 4
 
 pub type Miss = no_such_word | already_eaten
 
+// Returns the uneaten words that a typed word means, in reading order. That's its nearest copy,
+// except on a first-edition page, where it may be spelled another way or split into several words.
+pub fn find(home: Page, spot: Spot, typed: Str) -> List<Size> {
+  claim if old_pages.stand_in(home, spot, typed) is none and succeeds {
+    result is [at] and is_nearest_copy(home, spot, at, typed)
+  }
+
+  claim if fails miss { is_true(miss, home, typed) }
+
+  old_pages.stand_in(home, spot, typed) else [nearest_copy(home, spot, typed)]
+}
+
 // Finds the nearest uneaten word that has the typed word's name.
-pub fn find(home: Page, spot: Spot, typed: Str) -> Size {
+fn nearest_copy(home: Page, spot: Spot, typed: Str) -> Size {
   claim if succeeds { result < home.plots.size and not home.plots[result].is_eaten }
   claim if succeeds { is_nearest_copy(home, spot, result, typed) }
   claim if fails miss { is_true(miss, home, typed) }

@@ -1,5 +1,5 @@
 import random
-import ./helpers { game_on, word_of }
+import ./helpers { eat, game_on, word_of }
 
 fn worm_of(segments: Int) -> Body {
   var worm = Body(), rng = random.new(1)
@@ -14,7 +14,7 @@ fn worm_of(segments: Int) -> Body {
 
 test "a day shows the holes, and the worm under its last meal" {
   var state = game_on("Oo, ooo!\n\noooo")
-  _ = state.eat("ooo")
+  _ = eat(edit state, "ooo")
   expect day(state) == [
     "== Day 1 == 2 of 3 words left ====================================",
     "",
@@ -56,7 +56,7 @@ test "treats in reach are listed, with the steps to each" {
 test "sniffing finds each missing letter, even out of reach" {
   var state = game_on("o oo o" + "\n1".repeat(20) + "\nx")
   expect scents(state)[1..] == ["  o: o (1), oo (1)"]
-  for word in ["o", "oo", "o"] { _ = state.eat(word) }
+  for word in ["o", "oo", "o"] { _ = eat(edit state, word) }
   expect scents(state)
     == ["The worm has all the letters it needs. Nearby: x (22), out of reach today"]
 }
@@ -76,7 +76,7 @@ test "only the 4 nearest treats are listed, nearest first" {
 
 test "the worm asks and sniffs for just the letters that it lacks" {
   var state = game_on("o\nx\noo")
-  _ = state.eat("o")
+  _ = eat(edit state, "o")
   expect day(state).has("Craves   (xo), and still needs x")
   expect scents(state)[1..] == ["  x: x (1)"]
 }
@@ -84,8 +84,8 @@ test "the worm asks and sniffs for just the letters that it lacks" {
 test "the stomach shows its newest 30 letters, and whether it's clogged" {
   newest = "o".repeat(29) + "x"
   var full = game_on(newest), overfull = game_on("x{newest}")
-  _ = full.eat(newest)
-  _ = overfull.eat("x{newest}")
+  _ = eat(edit full, newest)
+  _ = eat(edit overfull, "x{newest}")
   expect day(full).has("Stomach  [##############] \"{newest}\" CLOGGED")
   expect day(overfull).has("Stomach  [##############] ...\"{newest}\" CLOGGED")
 }
