@@ -178,12 +178,7 @@ fn Game.eat_at(edit self, at: Size) -> Meal {
   @cheer = mood.after(@cheer, events)
 
   // The worm blames a familiar food for feeling bad, or thanks it for feeling fine.
-  feeling: Taste = if mood.mood_of(@body.is_clogged(), @cheer).is_sour() {
-    :loathes
-  } else {
-    :loves
-  }
-
+  feeling: Taste = if @mood().is_sour() { :loathes } else { :loves }
   new_tastes = @tastes.remember(word, feeling).map(flavor => (flavor, feeling))
   Meal { at, steps, events, new_tastes }
 }
@@ -289,7 +284,7 @@ pub fn Game.sleep(edit self) -> Night {
   @cheer = mood.after(mood.settled(@cheer), events)
 
   @day += 1
-  @steps_left = mood.mood_of(@body.is_clogged(), @cheer).steps
+  @steps_left = @mood().steps
   @bites_left = bites_per_day
   Night { new_segment, castings, has_fasted }
 }
