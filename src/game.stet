@@ -57,7 +57,10 @@ pub fn hatch(text: Str, take rng: random.Rng, edition: Edition) -> Game? {
     every letter in game.body.craving { is_scented(game.page.plots, game.spot, letter) }
   }
 
-  fresh = Page(text, edition)
+  fresh = Page(text, edition) catch _ {
+    panic("a letter is still one when its marks are joined to it")
+  }
+
   first = try fresh.plots.first()
   spot = Spot { row: first.word.spot.row, column: margin }
   var body = Body()

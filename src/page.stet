@@ -42,13 +42,17 @@ pub type Page {
   claim every row, pieces in @rows { is_placed(pieces, row, @plots) }
 
 pub fn Page.new(text: Str, edition: Edition) -> Page {
-  claim result.edition == edition
-  claim every plot in result.plots { not plot.is_eaten }
+  claim if succeeds { result.edition == edition }
+  claim if succeeds {
+    every plot in result.plots { not plot.is_eaten }
+  }
 
   // The page has just the words and gaps that the text was set in.
-  claim result.rows.size == layout.typeset(text, edition).size
-  claim every row, tokens in layout.typeset(text, edition) {
-    stands_for(result.rows[row], tokens, result.plots)
+  claim if succeeds { result.rows.size == layout.typeset(text, edition).size }
+  claim if succeeds {
+    every row, tokens in layout.typeset(text, edition) {
+      stands_for(result.rows[row], tokens, result.plots)
+    }
   }
 
   typeset = layout.typeset(text, edition)

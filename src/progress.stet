@@ -34,7 +34,10 @@ pub fn Game.progress(self) -> Progress {
 pub fn resume(text: Str, take progress: Progress) -> Game? {
   Progress { is_eaten, body, tastes, spot, day, steps_left, bites_left, cheer, rng, edition } =
     take progress
-  home = try page_with_holes(text, edition, is_eaten)
+
+  // No worm can have hatched on a text that makes no page.
+  fresh = Page(text, edition) catch _ { return none }
+  home = try with_holes(fresh, is_eaten)
   if not (0 <= spot.row < home.rows.size and margin <= spot.column < layout.page_width) {
     return none
   }
@@ -44,22 +47,22 @@ pub fn resume(text: Str, take progress: Progress) -> Game? {
   Game { page: home, body, tastes, spot, day, steps_left, bites_left, cheer, rng }
 }
 
-// A game's text and its progress give back all of it.
+// A game's text and its progress give back all of it. This can only be proved while `resume`
+// reaches no `panic`.
 pub proof fn resumes_unchanged(text: Str, state: Game) {
-  require page.only_loses_words(Page(text, state.page.edition), state.page) and state.is_on_page()
-  claim if resume(text, state.progress()) returns outcome {
-    outcome is some(resumed) and identical(resumed, state)
-  }
+  require Page(text, state.page.edition) returns fresh and page.only_loses_words(fresh, state.page)
+  require state.is_on_page()
+  claim resume(text, state.progress()) is some(resumed) and identical(resumed, state)
 }
 
-fn page_with_holes(text: Str, edition: Edition, is_eaten: [Bool]) -> Page? {
-  claim (result is not none) == (is_eaten.size == Page(text, edition).plots.size)
+fn with_holes(take home: Page, is_eaten: [Bool]) -> Page? {
+  proved require every plot in home.plots { not plot.is_eaten }
+  claim (result is not none) == (is_eaten.size == (old home).plots.size)
   claim if result is some(holey) {
-    page.only_loses_words(Page(text, edition), holey)
+    page.only_loses_words(old home, holey)
       and every at, plot in holey.plots { plot.is_eaten == is_eaten[at] }
   }
 
-  var home = Page(text, edition)
   if is_eaten.size != home.plots.size { return none }
   for at in 0..is_eaten.size {
     if is_eaten[at] { home.eat(at) }

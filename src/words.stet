@@ -78,16 +78,19 @@ pub type Word {
 }
   claim @letters.size > 0
 
+// Joining a word's marks left it with no letter. No text should do that, but to prove it would take
+// facts about Unicode's tables. So it's a failure: hatching panics at it, and resuming refuses it.
+pub type LettersLost {}
+
 pub fn Word.new(spelling: Str, spot: Spot, edition: Edition) -> Word {
   proved require has_letter(spelling)
-  claim result.spelling == spelling and result.spot == spot and result.is_read_by(edition)
+  claim fails == letters_of(reading(spelling, edition)).is_empty()
+  claim if succeeds { result.spelling == spelling and result.spot == spot }
+  claim if succeeds { result.is_read_by(edition) }
 
   as_read = reading(spelling, edition)
   letters = letters_of(as_read)
-  if letters.is_empty() {
-    panic("a letter is still one when its marks are joined to it")
-  }
-
+  if letters.is_empty() { fail LettersLost {} }
   Word { spelling, name: plain_name(as_read), letters, spot }
 }
 
