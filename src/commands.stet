@@ -74,8 +74,7 @@ pub fn parse(line: Str, edition: Edition) -> Command {
     }
     "go" | "g" => parse_go(rest)
     "spit" => :spit(parse_letter(rest) else fail Mistake.spit_what)
-    // A name has to be good as it was typed, and not just once a ligature has been tidied away.
-    "save" => :save(if line.contains(rest) { parse_name(rest) } else { none })
+    "save" => :save(if was_typed_as_is(rest, line) { parse_name(rest) } else { none })
     else => {
       if not rest.is_empty() { fail Mistake.unknown }
       plain_command(verb) else fail Mistake.unknown
@@ -84,6 +83,10 @@ pub fn parse(line: Str, edition: Edition) -> Command {
 }
 
 pub fn parse_name(typed: Str) -> Name? { Name.of(typed.lower_ascii()) }
+
+// Tidying can make a good name of a bad one, as when it turns ﬁn into fin. The tidied name is then
+// missing from the line that was typed.
+fn was_typed_as_is(tidied_name: Str, line: Str) -> Bool { line.contains(tidied_name) }
 
 fn parse_go(typed: Str) -> Command {
   (first, rest) = typed.cut(' ')

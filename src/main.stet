@@ -92,18 +92,27 @@ fn hatch(options: Options) {
 
   text = take book.text else story.generate(edit rng)
   hatched = game.hatch(text, rng, editions.newest)
-  if hatched is some(state) { show(play.opening(state)) }
-  if book.may_be_cut {
-    show([
-      "Your terminal may have cut the end off a very long line. To keep",
-      "the whole text, save it in a file, and run: bookworm FILE",
-    ])
-  }
+  if hatched is some(fresh) { show(play.opening(fresh)) }
 
-  // A terminal can be read after Ctrl-D, but a Reader that has met the end reads no more. One that
-  // still holds bytes hasn't met it, and is kept so that they aren't lost.
+  // This is said even if no words came, since the cut may be why.
+  if book.may_be_cut { warn_of_cut_line() }
+
+  state = hatched else fail NoWords {}
+  read_on_after_ctrl_d(edit input)
+  raise(Worm { text, state }, none, edit input)
+}
+
+fn warn_of_cut_line() {
+  show([
+    "Your terminal may have cut the end off a very long line. To keep",
+    "the whole text, save it in a file, and run: bookworm FILE",
+  ])
+}
+
+// A terminal can be read after Ctrl-D, but a Reader that has met the end reads no more. One that
+// still holds bytes hasn't met it, and is kept so that they aren't lost.
+fn read_on_after_ctrl_d(edit input: io.Reader) {
   if Terminal.is_terminal(:input) and input.buffered().is_empty() { input = io.stdin() }
-  raise(Worm { text, state: hatched else fail NoWords {} }, none, edit input)
 }
 
 fn ask_for_text(edit input: io.Reader) -> Book {

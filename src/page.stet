@@ -5,7 +5,7 @@ import ./geometry { Spot }
 import ./layout
 import ./words { Token, Word }
 
-pub const hole_mark = "░"
+const hole_mark = "░"
 
 pub data Plot { word: Word, is_eaten: Bool }
 

@@ -13,9 +13,11 @@ import ./saved { Worm }
 pub type Hold {
   pub readonly name: Name,
   file: io.File,
-  contents: List<u8>,
-  // What saving that worm would write. An older game wrote other bytes for it.
-  unchanged: List<u8>,
+  // What the file held when it was last read or written, to tell whether someone has changed it.
+  on_disk: List<u8>,
+  // That worm as this version encodes it, to tell whether the worm has changed. It differs from
+  // `on_disk` only while the file is as an earlier version wrote it.
+  encoded_worm: List<u8>,
 }
 
 pub table Problem | message: LogLine {
@@ -48,7 +50,7 @@ pub fn open(name: Name) -> (Worm, Hold?) {
   in_use = Refused { name, problem: :in_use }
   file.lock(0s) catch io.Error { reason: :busy, .. } { fail in_use }
   if not has_name(file, path_of(name)) { fail in_use }
-  hold = Hold { name, file, contents, unchanged: saved.encode(worm) }
+  hold = Hold { name, file, on_disk: contents, encoded_worm: saved.encode(worm) }
   (worm, hold)
 }
 
@@ -81,7 +83,7 @@ pub fn create(name: Name, worm: Worm) -> Hold {
   path = path_of(name)
   if io.exists(path) { fail io.error(path, :exists) }
   contents = saved.encode(worm)
-  Hold { name, file: write_new(path, contents), contents, unchanged: contents }
+  Hold { name, file: write_new(path, contents), on_disk: contents, encoded_worm: contents }
 }
 
 // Writes nothing if the worm hasn't changed. Fails with :changed if someone has changed its file.
@@ -90,11 +92,11 @@ pub fn Hold.save(edit self, worm: Worm) {
   claim before Disk.publish(_, _, _) { io.File.lock returned _ and io.File.sync returned _ }
 
   contents = saved.encode(worm)
-  if contents == @unchanged { return }
+  if contents == @encoded_worm { return }
   path = path_of(@name)
   @file = if io.exists(path) { @write_over(path, contents) } else { write_new(path, contents) }
-  @contents = contents
-  @unchanged = contents
+  @on_disk = contents
+  @encoded_worm = contents
 }
 
 fn write_new(path: Path, contents: [u8]) -> io.File {
@@ -109,7 +111,7 @@ fn write_new(path: Path, contents: [u8]) -> io.File {
 
 fn Hold.write_over(self, path: Path, contents: [u8]) -> io.File {
   with_draft(path, contents, :writable, draft => {
-    if @file.read_all() != @contents or not has_name(@file, path) { fail io.error(path, :changed) }
+    if @file.read_all() != @on_disk or not has_name(@file, path) { fail io.error(path, :changed) }
     draft.publish()
   })
 }

@@ -110,7 +110,7 @@ fn in_margin(text: Str) -> Text {
   if text.is_empty() { "" } else { " ".repeat(margin_width) + text }
 }
 
-pub fn labeled(label: Str, text: Str) -> Text { label.pad_end(label_width) + text }
+fn labeled(label: Str, text: Str) -> Text { label.pad_end(label_width) + text }
 
 fn status(state: Game) -> List<Text> {
   steps = state.steps_left.with_noun("step", "steps")
@@ -177,7 +177,7 @@ pub fn newest_letters(letters: [Char]) -> Text {
 
 pub fn segment(letters: [Char]) -> Text { "({joined(letters)})" }
 
-pub fn spaced(letters: [Char]) -> Text { letters.map(letter => "{letter}").join(" ") }
+fn spaced(letters: [Char]) -> Text { letters.map(letter => "{letter}").join(" ") }
 
 fn joined(letters: [Char]) -> Text { letters.map(letter => "{letter}").join("") }
 
