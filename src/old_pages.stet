@@ -12,6 +12,14 @@ import ./words
 pub fn stand_in(home: Page, spot: Spot, typed: Str) -> List<Size>? {
   claim if home.edition is not :first { result is none }
 
+  // A word that's still on the page as typed needs none, unless an apostrophe may have split a
+  // copy.
+  spec as_typed = words.name_of(typed, :first)
+  claim if not as_typed.contains("'")
+      and any plot in home.plots { not plot.is_eaten and plot.word.name == as_typed } {
+    result is none
+  }
+
   if home.edition is not :first { return none }
   name = words.name_of(typed, :first)
   is_there = home.plots.any(plot => not plot.is_eaten and plot.word.name == name)
