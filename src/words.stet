@@ -44,7 +44,7 @@ fn continues_word(first: Char, chars: [Char], at: Int, edition: Edition) -> Bool
   if clings(c) { return true }
 
   // Chinese has no spaces, so each of its characters counts as a word.
-  if is_chinese(first) { return false }
+  if has_chinese_script(first) { return false }
 
   // An apostrophe belongs to a word only if the word goes on after it.
   next = if is_apostrophe(c) and (c != '‘' or edition.left_quote) {
@@ -53,7 +53,7 @@ fn continues_word(first: Char, chars: [Char], at: Int, edition: Edition) -> Bool
     c
   }
 
-  next is some(letter) and unicode.is_letter(letter) and not is_chinese(letter)
+  next is some(letter) and unicode.is_letter(letter) and not has_chinese_script(letter)
 }
 
 // A mark belongs to what comes before it, and so does what can't be seen, such as a joiner.
@@ -65,8 +65,11 @@ pub fn clings(c: Char) -> Bool {
 // The script also has radicals and marks, which aren't characters of their own. 〇 counts for
 // filling rows, but it's a number and not a letter, so it's never a word.
 pub fn is_chinese(c: Char) -> Bool {
-  unicode.script(c) is :han and (unicode.is_letter(c) or unicode.category(c) is :letter_number)
+  has_chinese_script(c) and (unicode.is_letter(c) or unicode.category(c) is :letter_number)
 }
+
+// Of a letter, this says the same as `is_chinese`, and is quicker.
+fn has_chinese_script(c: Char) -> Bool { unicode.script(c) is :han }
 
 fn is_apostrophe(c: Char) -> Bool { c is '\'' | '’' | '‘' }
 
@@ -142,7 +145,18 @@ fn plain_name(spelling: Str) -> Text {
 }
 
 fn letters_of(spelling: Str) -> List<Char> {
-  spelling.char_list().filter(c => unicode.is_letter(c)).map(c => small_letter(c))
+  claim every letter: Char { result.count_of(letter) == times_spelled(spelling, letter) }
+
+  var letters = List<Char>()
+  for c in spelling.chars {
+    invariant every letter: Char {
+      letters.count_of(letter) + times_spelled(_rest, letter) == times_spelled(spelling, letter)
+    }
+
+    if unicode.is_letter(c) { letters.push(small_letter(c)) }
+  }
+
+  letters
 }
 
 // Capitals taste the same as small letters. Folding alone would miss İ, and lowering would miss ς.
