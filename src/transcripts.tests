@@ -13,6 +13,36 @@ fn expect_game(text: Str?, typed: [Str], shown: Str) {
   })
 }
 
+test "the first game in README.md goes as it's shown" with scenarios {
+  pasted = """
+    The quick brown fox jumps over the lazy dog,
+    and a hungry worm reads all about it.
+    .
+    eat quick worm
+    sleep
+    eat hungry reads
+    sleep
+    """
+  morning = """
+    == Day 2 == 15 of 17 words left ==================================
+
+          The ░░░░░ brown fox jumps over the lazy dog,
+          and a hungry ░░░░ reads all about it.
+                      ~@
+
+    Worm     ~(o_o)
+    Mood     content. It hums to itself.
+    Craves   (suy), and still needs s y
+    Stomach  [##............] "urm"
+    Treats   brown (2), hungry (2), lazy (5)
+    Today    7 steps and 3 bites left
+    """
+  with_tool([], () => {
+    shown = run_command("--seed 1", input: pasted).stdout
+    expect shown.contains(morning) and shown.contains("it grows a new segment: (suy)!")
+  })
+}
+
 test "sniffing and tunneling down a long page" with scenarios {
   text = "o oo o\n" + "1\n".repeat(20) + "x\n"
   typed: List<Str> = [
