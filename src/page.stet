@@ -61,6 +61,8 @@ pub fn Page.new(text: Str, edition: Edition) -> Page {
     invariant rows.size == row
     invariant rows.flat_map(done => words_among(done)) == range_list(0, plots.size)
     invariant every i, done in rows { is_placed(done, i, plots) }
+
+    // Each finished row has just the tokens that it was set in.
     invariant every i, done in rows { stands_for(done, typeset[i], plots) }
 
     var pieces = List<Piece>(), column = 0
